@@ -1,0 +1,154 @@
+// IPv4 prefixes and addresses, and the arithmetic that has to stay inside a parent prefix.
+import addr
+
+pub type Length = Int where 0 <= it <= 32
+
+// An address's 32 bits, as a number.
+pub type Position = Int where 0 <= it < 1 << 32
+
+// A block of addresses, such as 10.4.0.0/16.
+pub type Prefix { pub readonly first: Position, pub readonly length: Length }
+  claim @first % block_size(@length) == 0
+
+// An address that was calculated from a prefix remembers it, so that later arithmetic can't leave
+// it either. One that was simply written down has no parent.
+pub type Address { pub readonly position: Position, pub readonly parent: Prefix? }
+  claim if @parent is some(prefix) { holds(prefix, @position) }
+
+// How many addresses a prefix of this length has, and which they are, as CIDR defines them.
+spec fn block_size(length: Length) -> Int { 1 << (32 - length) }
+
+spec fn holds(prefix: Prefix, position: Int) -> Bool {
+  prefix.first <= position < prefix.first + block_size(prefix.length)
+}
+
+// Returns the prefix of this length that has the address in it.
+pub fn Prefix.around(address: Address, length: Length) -> Prefix {
+  claim result.length == length and holds(result, address.position)
+
+  size = 1 << (32 - length)
+  Prefix { first: address.position / size * size, length }
+}
+
+pub fn Prefix.size(self) -> Int {
+  claim result == block_size(@length)
+
+  1 << (32 - @length)
+}
+
+// Returns how many subnets of this length the prefix has, or none if there can't be any.
+pub fn Prefix.subnet_count(self, length: Int) -> Int? {
+  claim (result is not none) == (@length <= length <= 32)
+  claim if result is some(count) { count * block_size(length) == block_size(@length) }
+
+  if @length <= length <= 32 { 1 << (length - @length) } else { none }
+}
+
+// Returns a subnet by its number, counted from 0, or none if the prefix has no such subnet.
+pub fn Prefix.subnet(self, length: Int, index: Int) -> Prefix? {
+  claim (result is not none)
+    == (@length <= length <= 32 and 0 <= index * block_size(length) < block_size(@length))
+  claim if result is some(subnet) {
+    subnet.length == length and subnet.first == @first + index * block_size(length)
+  }
+
+  // A rule for the subnet never covers an address that belongs to somebody else.
+  claim if result is some(subnet) {
+    every position: Int {
+      if holds(subnet, position) { holds(self, position) }
+    }
+  }
+
+  count = try @subnet_count(length)
+  if not (0 <= index < count) { return none }
+  Prefix { first: @first + index * (1 << (32 - length)), length }
+}
+
+// Two networks that were given different numbers never get the same address.
+pub proof fn subnets_are_apart(parent: Prefix, length: Int, one: Int, other: Int, position: Int) {
+  require one != other
+
+  claim if parent.subnet(length, one) is some(a) and parent.subnet(length, other) is some(b) {
+    not (holds(a, position) and holds(b, position))
+  }
+}
+
+// Returns an address by its number, counted from 0, or none if the prefix has no such address.
+pub fn Prefix.address(self, index: Int) -> Address? {
+  claim (result is not none) == holds(self, @first + index)
+  claim if result is some(address) {
+    address.position == @first + index and address.parent == self
+  }
+
+  if 0 <= index < @size() { Address { position: @first + index, parent: self } } else { none }
+}
+
+pub fn Prefix.first_address(self) -> Address {
+  claim result.position == @first and result.parent == self
+
+  Address { position: @first, parent: self }
+}
+
+pub fn Prefix.last_address(self) -> Address {
+  claim not holds(self, result.position + 1) and result.parent == self
+
+  Address { position: @first + @size() - 1, parent: self }
+}
+
+// Such as 255.255.255.0 for a /24.
+pub fn Prefix.netmask(self) -> Address { Address.at((1 << 32) - @size()) }
+
+// Such as 0.0.0.255 for a /24.
+pub fn Prefix.wildcard(self) -> Address { Address.at(@size() - 1) }
+
+pub fn Prefix.has(self, address: Address) -> Bool {
+  claim result == holds(self, address.position)
+
+  @first <= address.position < @first + @size()
+}
+
+pub fn Prefix.covers(self, other: Prefix) -> Bool {
+  @has(other.first_address()) and @has(other.last_address())
+}
+
+pub fn Prefix.overlaps(self, other: Prefix) -> Bool {
+  @has(other.first_address()) or other.has(@first_address())
+}
+
+pub fn Address.at(position: Position) -> Address {
+  claim result.position == position and result.parent is none
+
+  Address { position, parent: none }
+}
+
+// Returns none unless the text is four numbers from 0 to 255, with no leading zeros.
+pub fn Address.parse(text: Str) -> Address? {
+  if addr.parse(text) is some(:v4(bits)) { Address.at(bits) } else { none }
+}
+
+// Gives the address a parent, or returns none if it isn't in that prefix.
+pub fn Address.inside(self, parent: Prefix) -> Address? {
+  claim (result is not none) == holds(parent, @position)
+  claim if result is some(address) { address.position == @position and address.parent == parent }
+
+  parent.address(@position - parent.first)
+}
+
+// Returns the address that's `steps` later, or none if that isn't inside a parent prefix.
+pub fn Address.moved(self, steps: Int) -> Address? {
+  claim (result is not none) == (@parent is some(parent) and holds(parent, @position + steps))
+  claim if result is some(address) {
+    address.position == @position + steps and address.parent == @parent
+  }
+
+  parent = try @parent
+  parent.address(try steps.checked_add(@position - parent.first))
+}
+
+pub Address is Shown {
+  fn text(self) -> Text { "{addr.Addr.v4(u32(@position))}" }
+}
+
+pub Prefix is Shown {
+  fn text(self) -> Text { "{@first_address()}/{@length}" }
+}
