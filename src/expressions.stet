@@ -5,6 +5,7 @@ import ./values { Value }
 
 // Anything that nests deeper than this gets an error, in place of overflowing the stack.
 pub const max_nesting = 1000
+pub const too_deep: Text = "this is nested more than {max_nesting} levels deep"
 
 // `offset` is where in its source the expression starts.
 pub data Expression { offset: Size, form: Form }

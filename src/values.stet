@@ -66,6 +66,19 @@ pub fn conform(value: Value, wanted: Type, name: Str) -> Value {
   }
 }
 
+// These take a value apart, and fail if it has another type. `role` says what it was meant for.
+pub fn Value.as_number(self, role: Str) -> Int {
+  if self is :number(number) { number } else { fail wrong_type(role, "a number", self) }
+}
+
+pub fn Value.as_bool(self, role: Str) -> Bool {
+  if self is :bool(truth) { truth } else { fail wrong_type(role, "true or false", self) }
+}
+
+pub fn Value.as_list(self, role: Str) -> Frozen<List<Value>> {
+  if self is :list(items) { items } else { fail wrong_type(role, "a list", self) }
+}
+
 pub fn wrong_type(role: Str, wanted: Str, found: Value) -> Mistake {
   Mistake { message: "{role} must be {wanted}, but it's {found.described()}" }
 }
@@ -103,6 +116,8 @@ pub fn Value.described(self) -> Text {
 
   "{kind} {@written()}"
 }
+
+pub fn Value.assigned_to(self, name: Str) -> Text { "{name} = {@written()}" }
 
 // Returns the value as a site file would write it, abbreviated if it's large.
 pub fn Value.written(self, levels: Int = described_levels) -> Text {

@@ -1,0 +1,96 @@
+// Works out an expression's value.
+import ./expressions { Expression, max_nesting }
+import ./operators
+import ./values { Mistake, Value }
+
+// The variables that an expression can see.
+pub type Scope = Map<Text, Value>
+
+// A mistake in the innermost expression that failed, with the variables that it mentions, each
+// written as `name = value`.
+pub data Miscalculation { message: Text, offset: Size, variables: List<Text> }
+
+pub fn evaluate(expression: Expression, scope: Scope) -> Value {
+  evaluate_as(expression, scope, value => value)
+}
+
+// Evaluates an expression for a caller that needs one type. If `convert` refuses the value, that's
+// reported like any other mistake in the expression.
+pub fn evaluate_as<T: Owned>(
+  expression: Expression,
+  scope: Scope,
+  convert: fn(Value) -> T fails Mistake,
+) -> T {
+  convert(evaluate_nested(expression, scope)) catch e {
+    match e {
+      Miscalculation(inner) => fail inner
+      Mistake(mistake) => fail explain(mistake, expression, scope)
+      TooDeep(_) => fail too_deep(expression)
+    }
+  }
+}
+
+fn evaluate_nested(expression: Expression, scope: Scope) -> Value {
+  max_depth max_nesting
+
+  calculate(expression, scope) catch Mistake(mistake) { fail explain(mistake, expression, scope) }
+}
+
+fn calculate(expression: Expression, scope: Scope) -> Value {
+  match expression.form {
+    :literal(value) => value
+    :variable(name) => scope.get(name) else fail Mistake { message: "`{name}` isn't defined here" }
+    :list(items) => values.list(items.map(item => evaluate_nested(item, scope)))
+    :record(fields) => {
+      values.record(Map.of(fields, field => (field.name, evaluate_nested(field.value, scope))))
+    }
+    :negation(inner) => operators.negate(evaluate_nested(inner, scope))
+    :opposite(inner) => :bool(not evaluate_nested(inner, scope).as_bool("what follows `not`"))
+    :binary(left, operator, right) => {
+      first = evaluate_nested(left, scope)
+      if (first, operator) is (:bool(true), :either) | (:bool(false), :both) { return first }
+      operators.apply(first, operator, evaluate_nested(right, scope))
+    }
+    :choice(condition, yes, no) => {
+      holds = evaluate_nested(condition, scope).as_bool("a condition")
+      evaluate_nested(if holds { yes } else { no }, scope)
+    }
+    :item(list, index) => item_of(evaluate_nested(list, scope), evaluate_nested(index, scope))
+    :member(target, name, arguments) => {
+      field_of(
+        evaluate_nested(target, scope),
+        name,
+        arguments.map(each => evaluate_nested(each, scope)),
+      )
+    }
+  }
+}
+
+fn item_of(list: Value, index: Value) -> Value {
+  items = list.as_list("what comes before `[`")
+  at = index.as_number("an item's number")
+  items.get(at)
+    else fail Mistake { message: "there's no item {at} in {list.described()}, counting from 0" }
+}
+
+fn field_of(target: Value, name: Str, arguments: [Value]) -> Value {
+  if target is :record(fields) and arguments.is_empty() and fields.get(name) is some(field) {
+    return field
+  }
+
+  fail Mistake { message: "{target.described()} has no `.{name}`" }
+}
+
+fn explain(mistake: Mistake, expression: Expression, scope: Scope) -> Miscalculation {
+  var names = Set<Text>()
+  expression.collect_variables(edit names) catch _ { return too_deep(expression) }
+  Miscalculation {
+    message: mistake.message,
+    offset: expression.offset,
+    variables: names.filter_map(name => scope.get(name).map(value => value.assigned_to(name))),
+  }
+}
+
+fn too_deep(expression: Expression) -> Miscalculation {
+  Miscalculation { message: expressions.too_deep, offset: expression.offset, variables: [] }
+}

@@ -1,0 +1,90 @@
+import ./ipv4 { Address, Prefix }
+import ./literals
+
+fn office() -> Scope {
+  lan = Prefix.around(Address.at(0x0a04_0000), 16)
+  Map.of_pairs([
+    ("lan", Value.prefix(lan)),
+    ("start", Value.address(lan.first_address())),
+    ("n", Value.number(3)),
+  ])
+}
+
+fn value_of(text: Str) -> Value {
+  var input = literals.scanner(text)
+  expression = expressions.parse(edit input)
+  expect input.skip_to_token() is none
+  evaluate(expression, office())
+}
+
+// Returns the expression's value, or else what's wrong with it.
+fn answer(text: Str) -> Text {
+  value_of(text).written() catch Miscalculation(e) { e.message }
+}
+
+test "numbers are exact, and division rounds down" {
+  expect answer("[n + 1, n - 5, n * n, 7 / 2, -7 / 2, -7 % n]") == "[4, -2, 9, 3, -4, 2]"
+  expect answer("n / 0") == "3 / 0 divides by zero"
+  expect answer("n % 0") == "3 % 0 divides by zero"
+  expect answer("9223372036854775807 + 1") == "9223372036854775807 + 1 is too large"
+  expect answer("4294967296 * 4294967296") == "4294967296 * 4294967296 is too large"
+
+  lowest = "(-9223372036854775807 - 1)"
+  expect answer("{lowest} / -1") == "-9223372036854775808 / -1 is too large"
+  expect answer("{lowest} % -1") == "0"
+  expect answer("-{lowest}") == "0 - -9223372036854775808 is too large"
+  expect answer("start - {lowest}").contains("is outside 10.4.0.0/16")
+}
+
+test "comparisons agree with the numbers'" (a: i8, b: i8) {
+  expect answer("[{a} < {b}, {a} <= {b}, {a} == {b}, {a} != {b}, {a} >= {b}, {a} > {b}]")
+    == "[{a < b}, {a <= b}, {a == b}, {a != b}, {a >= b}, {a > b}]"
+}
+
+test "an address moves within its parent, at every step" {
+  range = "10.4.0.0/16 (10.4.0.0 to 10.4.255.255)"
+  expect answer("start + 266") == "10.4.1.10"
+  expect answer("start + 65535 - 1") == "10.4.255.254"
+  expect answer("start - 1") == "10.4.0.0 - 1 is outside {range}"
+  expect answer("start + 65535 + 1 - 1") == "10.4.255.255 + 1 is outside {range}"
+  expect answer("10.4.0.1 + 1")
+    == "10.4.0.1 + 1 has no parent prefix to stay inside. Give it one with `.within(PREFIX)`"
+}
+
+test "addresses compare by their place, whatever their parents" {
+  expect answer("[start == 10.4.0.0, start < 10.4.0.1, 9.0.0.0 > start]") == "[true, true, false]"
+  expect answer("10.4.1.0 - start") == "256"
+}
+
+test "types are never mixed" {
+  expect answer("lan == start") == "can't compare the prefix 10.4.0.0/16 with the address 10.4.0.0"
+  expect answer("lan + 1") == "can't use `+` on the prefix 10.4.0.0/16 and the number 1"
+  expect answer(`"vlan" + 1`) == "can't use `+` on the text \"vlan\" and the number 1"
+  expect answer("true and 1") == "can't use `and` on the bool true and the number 1"
+  expect answer("if n then 1 else 2") == "a condition must be true or false, but it's the number 3"
+}
+
+test "only the side that's needed is calculated" {
+  expect answer("[true or 1 / 0, false and 1 / 0, if n > 2 then 1 else 1 / 0]")
+    == "[true, false, 1]"
+  expect answer("[false or true, true and false, not true]") == "[true, false, false]"
+}
+
+test "lists, records and text" {
+  expect answer(`([1] + [{id = "a" + "b"}])[1].id`) == `"ab"`
+  expect answer("[1, 2][-1]") == "there's no item -1 in the list [1, 2], counting from 0"
+  expect answer(`{id = 1}.name`) == "the record \{id = 1} has no `.name`"
+  expect answer("wan") == "`wan` isn't defined here"
+}
+
+test "a mistake has the place and the variables of the part that failed" {
+  _ = value_of("[lan, start - n]") catch Miscalculation(e) {
+    expect e.offset == 6
+    expect e.variables == ["start = 10.4.0.0", "n = 3"]
+    return
+  }
+
+  expect false
+}
+
+expect answer("1" + " + 1".repeat(5000)) == "this is nested more than 1000 levels deep"

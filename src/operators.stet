@@ -1,0 +1,98 @@
+// What each operator does with each type of value. No value is ever converted to make it fit.
+import ./expressions { Operator }
+import ./ipv4 { Address }
+import ./values { Mistake, Value }
+
+pub fn apply(left: Value, operator: Operator, right: Value) -> Value {
+  // An operator never makes a prefix, and only makes an address by moving one within its parent.
+  claim if succeeds { result is not :prefix(_) }
+  claim if succeeds and result is :address(moved) {
+    left is :address(start)
+      and right is :number(steps)
+      and start.parent is not none
+      and moved.parent == start.parent
+      and moved.position == start.position + if operator is :plus { steps } else { -steps }
+  }
+
+  match (left, operator, right) {
+    (:bool(a), :either, :bool(b)) => :bool(a or b)
+    (:bool(a), :both, :bool(b)) => :bool(a and b)
+    (_, :equal, _) => :bool(are_equal(left, right))
+    (_, :unequal, _) => :bool(not are_equal(left, right))
+    (_, :less, _) => :bool(is_less(left, right))
+    (_, :at_least, _) => :bool(not is_less(left, right))
+    (_, :greater, _) => :bool(not is_less(left, right) and not are_equal(left, right))
+    (_, :at_most, _) => :bool(is_less(left, right) or are_equal(left, right))
+    (:number(_), :divided | :remainder, :number(0)) => {
+      fail refusal(left, operator, right, "divides by zero")
+    }
+    (:number(a), :plus | :minus | :times | :divided | :remainder, :number(b)) => {
+      :number(calculate(a, operator, b) else fail refusal(left, operator, right, "is too large"))
+    }
+    (:address(start), :plus | :minus, :number(steps)) => :address(move(start, operator, steps))
+    (:address(a), :minus, :address(b)) => :number(a.position - b.position)
+    (:text(a), :plus, :text(b)) => :text(a + b)
+    (:list(a), :plus, :list(b)) => values.list(a.value + b.value)
+    else => fail Mistake {
+      message: "can't use `{operator.symbol}` on {left.described()} and {right.described()}",
+    }
+  }
+}
+
+pub fn negate(value: Value) -> Value {
+  apply(:number(0), :minus, :number(value.as_number("a negated value")))
+}
+
+// Returns none if the answer doesn't fit in a number.
+fn calculate(a: Int, operator: Operator, b: Int) -> Int? {
+  match operator {
+    :plus => a.checked_add(b)
+    :minus => a.checked_sub(b)
+    :times => a.checked_mul(b)
+    :divided => if a.checked_div(b) is none { none } else { a.floor_div(b) }
+    :remainder => a.floor_mod(b)
+    else => panic("only arithmetic operators are passed")
+  }
+}
+
+fn move(start: Address, operator: Operator, steps: Int) -> Address {
+  parent = start.parent else {
+    advice = "has no parent prefix to stay inside. Give it one with `.within(PREFIX)`"
+    fail refusal(:address(start), operator, :number(steps), advice)
+  }
+
+  if calculate(0, operator, steps) is some(offset) and start.moved(offset) is some(moved) {
+    return moved
+  }
+
+  range = "{parent.first_address()} to {parent.last_address()}"
+  fail refusal(:address(start), operator, :number(steps), "is outside {parent} ({range})")
+}
+
+// Comparing an address with a prefix is a mistake, and not just false.
+pub fn are_equal(left: Value, right: Value) -> Bool {
+  match (left, right) {
+    (:number(a), :number(b)) => a == b
+    (:text(a), :text(b)) => a == b
+    (:bool(a), :bool(b)) => a == b
+    (:address(a), :address(b)) => a.position == b.position
+    (:prefix(a), :prefix(b)) => a == b
+    else => fail incomparable(left, right)
+  }
+}
+
+fn is_less(left: Value, right: Value) -> Bool {
+  match (left, right) {
+    (:number(a), :number(b)) => a < b
+    (:address(a), :address(b)) => a.position < b.position
+    else => fail incomparable(left, right)
+  }
+}
+
+fn incomparable(left: Value, right: Value) -> Mistake {
+  Mistake { message: "can't compare {left.described()} with {right.described()}" }
+}
+
+fn refusal(left: Value, operator: Operator, right: Value, reason: Str) -> Mistake {
+  Mistake { message: "{left.written()} {operator.symbol} {right.written()} {reason}" }
+}
