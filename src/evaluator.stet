@@ -1,5 +1,6 @@
 // Works out an expression's value.
 import ./expressions { Expression, max_nesting }
+import ./members
 import ./operators
 import ./values { Mistake, Value }
 
@@ -57,11 +58,8 @@ fn calculate(expression: Expression, scope: Scope) -> Value {
     }
     :item(list, index) => item_of(evaluate_nested(list, scope), evaluate_nested(index, scope))
     :member(target, name, arguments) => {
-      field_of(
-        evaluate_nested(target, scope),
-        name,
-        arguments.map(each => evaluate_nested(each, scope)),
-      )
+      owner = evaluate_nested(target, scope)
+      members.get(owner, name, arguments.map(argument => evaluate_nested(argument, scope)))
     }
   }
 }
@@ -71,14 +69,6 @@ fn item_of(list: Value, index: Value) -> Value {
   at = index.as_number("an item's number")
   items.get(at)
     else fail Mistake { message: "there's no item {at} in {list.described()}, counting from 0" }
-}
-
-fn field_of(target: Value, name: Str, arguments: [Value]) -> Value {
-  if target is :record(fields) and arguments.is_empty() and fields.get(name) is some(field) {
-    return field
-  }
-
-  fail Mistake { message: "{target.described()} has no `.{name}`" }
 }
 
 fn explain(mistake: Mistake, expression: Expression, scope: Scope) -> Miscalculation {

@@ -77,6 +77,67 @@ test "lists, records and text" {
   expect answer("wan") == "`wan` isn't defined here"
 }
 
+test "a prefix gives its subnets and addresses" {
+  expect answer("lan.subnet(24, 2)") == "10.4.2.0/24"
+  expect answer("lan.subnet(24, n).subnet(26, 1).address(10)") == "10.4.3.74"
+  expect answer("[lan.first, lan.last - 1, lan.netmask, lan.wildcard]")
+    == "[10.4.0.0, 10.4.255.254, 255.255.0.0, 0.0.255.255]"
+  expect answer("[lan.length, lan.size, lan.subnet_count(20)]") == "[16, 65536, 16]"
+  expect answer("[lan.contains(10.4.9.9), lan.contains(10.5.0.0), lan.contains(10.4.0.0/15)]")
+    == "[true, false, false]"
+  expect answer("[lan.overlaps(10.0.0.0/8), lan.overlaps(10.5.0.0/16)]") == "[true, false]"
+  expect answer("[10.4.0.9.within(lan) + 1, 10.4.0.9.as_prefix]") == "[10.4.0.10, 10.4.0.9/32]"
+}
+
+test "landing outside the parent is an error that gives the values" {
+  index = each(-1, 256)
+  expect answer("lan.subnet(24, {index})")
+    == "subnet {index} is outside 10.4.0.0/16, whose /24 subnets are 0 to 255"
+  expect answer("lan.subnet(24, 1).address({index})")
+    == "address {index} is outside 10.4.1.0/24, whose addresses are 0 to 255"
+  expect answer("10.5.0.1.within(lan)") == "10.5.0.1 is outside 10.4.0.0/16"
+
+  // The parent is the subnet that the address came from, and not the prefix around that.
+  expect answer("lan.subnet(24, 1).last + 1")
+    == "10.4.1.255 + 1 is outside 10.4.1.0/24 (10.4.1.0 to 10.4.1.255)"
+}
+
+test "a subnet can't be larger than its parent" {
+  length = each(-1, 15, 33)
+  expect answer(each("lan.subnet({length}, 0)", "lan.subnet_count({length})"))
+    == "a /{length} doesn't fit in 10.4.0.0/16, whose subnets are /16 to /32"
+}
+
+test "an address is refused wherever a prefix belongs" {
+  use = each(
+    "start.subnet(32, 0)",
+    "start.subnet_count(32)",
+    "start.address(0)",
+    "start.first",
+    "start.last",
+    "start.length",
+    "start.size",
+    "start.netmask",
+    "start.wildcard",
+    "start.contains(start)",
+    "start.overlaps(lan)",
+    "lan.overlaps(start)",
+    "start.within(start)",
+  )
+
+  expect answer(use).ends_with("must be a prefix, but it's the address 10.4.0.0")
+  expect answer("[start, lan].contains(start)")
+    == "can't compare the prefix 10.4.0.0/16 with the address 10.4.0.0"
+}
+
+test "lists are searched and joined, and members are spelled out" {
+  expect answer("[[1, 2].size, [1, 2].contains(2), [].contains(2)]") == "[2, true, false]"
+  expect answer(`[lan, 80].join(", ") + n.text`) == `"10.4.0.0/16, 803"`
+  expect answer(`{size = 1}.size`) == "1"
+  expect answer("lan.subnet(24)") == "`.subnet` is written `.subnet(LENGTH, NUMBER)`"
+  expect answer("lan.gateway") == "the prefix 10.4.0.0/16 has no `.gateway`"
+}
+
 test "a mistake has the place and the variables of the part that failed" {
   _ = value_of("[lan, start - n]") catch Miscalculation(e) {
     expect e.offset == 6

@@ -75,6 +75,18 @@ pub fn Value.as_bool(self, role: Str) -> Bool {
   if self is :bool(truth) { truth } else { fail wrong_type(role, "true or false", self) }
 }
 
+pub fn Value.as_text(self, role: Str) -> Text {
+  if self is :text(text) { text } else { fail wrong_type(role, "text", self) }
+}
+
+pub fn Value.as_address(self, role: Str) -> Address {
+  if self is :address(address) { address } else { fail wrong_type(role, "an address", self) }
+}
+
+pub fn Value.as_prefix(self, role: Str) -> Prefix {
+  if self is :prefix(prefix) { prefix } else { fail wrong_type(role, "a prefix", self) }
+}
+
 pub fn Value.as_list(self, role: Str) -> Frozen<List<Value>> {
   if self is :list(items) { items } else { fail wrong_type(role, "a list", self) }
 }
