@@ -1,0 +1,93 @@
+// Parses one line of a template, which is a directive if it starts with %, and otherwise text.
+import scan { Scanner }
+import ./expressions { Expression, has_another, max_nesting }
+import ./literals { expect_symbol, name_bytes, parse_name, unexpected }
+import ./values { Field, Type }
+
+pub type Line = comment | text(List<Piece>) | input(Field) | define(name: Text, Expression)
+
+pub type Piece = plain(Text) | hole(Expression)
+
+pub fn parse(line: Str) -> Line {
+  directive = line.trim_start().strip_prefix("%") else return :text(parse_pieces(line))
+  if directive.starts_with("%") {
+    indent = line[..line.find_or_end('%')]
+    return :text(parse_pieces(indent + directive))
+  }
+
+  var input = literals.scanner(directive)
+  if input.skip_to_token() is none { return :comment }
+
+  parsed = parse_directive(edit input)
+  if input.skip_to_token() is not none { fail unexpected(edit input, "the end of the line") }
+  parsed
+}
+
+fn parse_directive(edit input: Scanner) -> Line {
+  start = input
+  match input.eat_word(name_bytes) {
+    "site" => :input(parse_field(edit input))
+    "let" => {
+      name = parse_name(edit input)
+      expect_symbol(edit input, "=")
+      :define(name, expressions.parse(edit input))
+    }
+    else => {
+      input = start
+      fail unexpected(edit input, "a directive after % (write %% for a line that starts with %)")
+    }
+  }
+}
+
+fn parse_pieces(line: Str) -> List<Piece> {
+  var input = literals.scanner(line), pieces = List<Piece>()
+  loop {
+    var plain: Text = input.eat_until_text(`{{`)
+
+    // Of several braces, only the last two open a hole, as in nftables' {{{ ports }}}.
+    while input.rest.starts_with(`{{{`) and input.eat(`{`) { plain.add(`{`) }
+    pieces.push(:plain(plain))
+    if not input.eat(`{{`) { return pieces }
+
+    pieces.push(:hole(expressions.parse(edit input)))
+    expect_symbol(edit input, `}}`)
+  }
+}
+
+// Reads `name: type`.
+fn parse_field(edit input: Scanner) -> Field {
+  name = parse_name(edit input)
+  expect_symbol(edit input, ":")
+  Field { name, type: parse_type(edit input) }
+}
+
+fn parse_type(edit input: Scanner) -> Type {
+  max_depth max_nesting
+
+  if input.eat_keyword("number", name_bytes) { return :number }
+  if input.eat_keyword("text", name_bytes) { return :text }
+  if input.eat_keyword("bool", name_bytes) { return :bool }
+  if input.eat_keyword("address", name_bytes) { return :address }
+  if input.eat_keyword("prefix", name_bytes) { return :prefix }
+  if input.eat_token("[") {
+    item = parse_type(edit input)
+    expect_symbol(edit input, "]")
+    return :list(item)
+  }
+
+  if not input.eat_token(`{`) {
+    fail unexpected(edit input, `a type (number, text, bool, address, prefix, [...] or {...})`)
+  }
+
+  var fields = List<Field>()
+  while has_another(edit input, "}", is_first: fields.is_empty()) {
+    field = parse_field(edit input)
+    if fields.any(earlier => earlier.name == field.name) {
+      fail input.error("`{field.name}` is given twice")
+    }
+
+    fields.push(field)
+  }
+
+  :record(fields)
+}
