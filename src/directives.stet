@@ -4,7 +4,22 @@ import ./expressions { Expression, has_another, max_nesting }
 import ./literals { expect_symbol, name_bytes, parse_name, unexpected }
 import ./values { Field, Type }
 
-pub type Line = comment | text(List<Piece>) | input(Field) | define(name: Text, Expression)
+pub type Line =
+  | comment
+  | text(List<Piece>)
+  | input(Field)
+  | define(name: Text, Expression)
+  | assertion(condition: Expression, message: Text)
+  | open_for(Loop)
+  | open_if(condition: Expression)
+  | close(Closer)
+
+// A line that ends a block, and may start the next branch of an `if`.
+pub type Closer = else_if(condition: Expression) | otherwise | end
+
+// `for item in items`, or `for counter, item in items`.
+pub data Loop { counter: Text?, item: Text, items: Items }
+pub type Items = list(Expression) | numbers(first: Expression, last: Expression)
 
 pub type Piece = plain(Text) | hole(Expression)
 
@@ -32,11 +47,33 @@ fn parse_directive(edit input: Scanner) -> Line {
       expect_symbol(edit input, "=")
       :define(name, expressions.parse(edit input))
     }
+    "assert" => {
+      condition = expressions.parse(edit input)
+      expect_symbol(edit input, ",")
+      :assertion(condition, literals.parse_text(edit input))
+    }
+    "for" => :open_for(parse_loop(edit input))
+    "if" => :open_if(expressions.parse(edit input))
+    "else" => {
+      has_condition = input.eat_keyword("if", name_bytes)
+      :close(if has_condition { :else_if(expressions.parse(edit input)) } else { :otherwise })
+    }
+    "end" => :close(:end)
     else => {
       input = start
       fail unexpected(edit input, "a directive after % (write %% for a line that starts with %)")
     }
   }
+}
+
+fn parse_loop(edit input: Scanner) -> Loop {
+  var counter: Text? = none, item = parse_name(edit input)
+  if input.eat_token(",") { counter = replace(edit item, parse_name(edit input)) }
+
+  literals.expect_keyword(edit input, "in")
+  start = expressions.parse(edit input)
+  if not input.eat_keyword("to", name_bytes) { return Loop { counter, item, items: :list(start) } }
+  Loop { counter, item, items: :numbers(start, expressions.parse(edit input)) }
 }
 
 fn parse_pieces(line: Str) -> List<Piece> {

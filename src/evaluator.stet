@@ -71,7 +71,7 @@ fn item_of(list: Value, index: Value) -> Value {
     else fail Mistake { message: "there's no item {at} in {list.described()}, counting from 0" }
 }
 
-fn explain(mistake: Mistake, expression: Expression, scope: Scope) -> Miscalculation {
+pub fn explain(mistake: Mistake, expression: Expression, scope: Scope) -> Miscalculation {
   var names = Set<Text>()
   expression.collect_variables(edit names) catch _ { return too_deep(expression) }
   Miscalculation {

@@ -1,15 +1,17 @@
 // Expands a template for one site.
-import ./directives { Piece }
+import ./directives { Loop, Piece }
 import ./evaluator { Miscalculation, Scope, evaluate, evaluate_as }
+import ./expressions { Expression }
+import ./problems { Problem }
 import ./sites { Site }
-import ./templates { Input, Statement, Template }
+import ./templates { Branch, Input, Statement, Template }
 import ./values { Mistake, Value }
 
 // Returns the whole configuration, or fails with a Problem and gives none of it.
 pub fn render(template: Template, site: Site) -> Text uses nothing {
   var frame = Frame { template, scope: Scope() }, output = ""
   for input in template.inputs { frame.scope[input.name] = site_value(template, input, site) }
-  for statement in template.body { frame.run(statement, edit output) }
+  frame.run_block(template.body, edit output) catch TooDeep(_) { panic("no block is open yet") }
   output
 }
 
@@ -26,13 +28,79 @@ fn site_value(template: Template, input: Input, site: Site) -> Value {
 // A template that's being expanded, and the variables that it can see.
 type Frame { template: read Template, scope: Scope }
 
+fn Frame.run_block(edit self, body: [Statement], edit output: Text) {
+  max_depth expressions.max_nesting
+
+  outer_size = @scope.size
+  for statement in body {
+    @run(statement, edit output) catch e {
+      match e {
+        Problem(problem) => fail problem
+        Miscalculation(mistake) => fail @locate(statement.line, mistake)
+        TooDeep(_) => fail @template.source.problem(statement.line, expressions.too_deep)
+      }
+    }
+  }
+
+  @forget_after(outer_size)
+}
+
 fn Frame.run(edit self, statement: Statement, edit output: Text) {
   match statement.action {
     :write(pieces) => @write(pieces, edit output)
     :define(name, expression) => @define(statement.line, name, evaluate(expression, @scope))
-  } catch Miscalculation(e) {
-    fail @template.source.problem(statement.line, e.message, e.variables)
+    :assert(condition, message) => if not @holds(condition) {
+      fail evaluator.explain(Mistake { message }, condition, @scope)
+    }
+    :repeat(header, body) => @repeat(statement.line, header, body, edit output)
+    :choose(branches) => for branch in branches {
+      if @is_taken(branch) { return @run_block(branch.body, edit output) }
+    }
   }
+}
+
+fn Frame.is_taken(self, branch: Branch) -> Bool {
+  condition = branch.condition else return true
+  @holds(condition) catch Miscalculation(mistake) { fail @locate(branch.line, mistake) }
+}
+
+fn Frame.holds(self, condition: Expression) -> Bool {
+  evaluate_as(condition, @scope, value => value.as_bool("a condition"))
+}
+
+fn Frame.repeat(edit self, line: Int, header: Loop, body: [Statement], edit output: Text) {
+  match header.items {
+    :list(list) => {
+      items = evaluate_as(list, @scope, value => value.as_list("what a loop goes over"))
+      for count, item in items { @run_turn(line, header, count, item, body, edit output) }
+    }
+    :numbers(start, end) => {
+      first = evaluate_as(start, @scope, value => value.as_number("a loop's first value"))
+      last = evaluate_as(end, @scope, value => value.as_number("a loop's last value"))
+      for number in first..=last {
+        @run_turn(line, header, number - first, :number(number), body, edit output)
+      }
+    }
+  }
+}
+
+fn Frame.run_turn(
+  edit self,
+  line: Int,
+  header: Loop,
+  count: Int,
+  item: Value,
+  body: [Statement],
+  edit output: Text,
+) {
+  outer_size = @scope.size
+  if header.counter is some(counter) { @define(line, counter, :number(count)) }
+  @define(line, header.item, item)
+  @run_block(body, edit output) catch Problem(problem) {
+    fail problem.with_step(@template.source.step(:in_loop, line, [item.assigned_to(header.item)]))
+  }
+
+  @forget_after(outer_size)
 }
 
 fn Frame.write(self, pieces: [Piece], edit output: Text) {
@@ -53,4 +121,16 @@ fn Frame.define(edit self, line: Int, name: Str, take value: Value) {
   }
 
   @scope[name] = value
+}
+
+// Ends the scope of all but the oldest `count` variables.
+fn Frame.forget_after(edit self, count: Size) {
+  while @scope.size > count {
+    newest = copy @scope.key_at(@scope.size - 1)
+    @scope.swap_remove(newest)
+  }
+}
+
+fn Frame.locate(self, line: Int, mistake: Miscalculation) -> Problem {
+  @template.source.problem(line, mistake.message, mistake.variables)
 }
