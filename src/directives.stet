@@ -1,18 +1,22 @@
 // Parses one line of a template, which is a directive if it starts with %, and otherwise text.
 import scan { Scanner }
-import ./expressions { Expression, has_another, max_nesting }
+import ./expressions { Binding, Expression, has_another, max_nesting }
 import ./literals { expect_symbol, name_bytes, parse_name, unexpected }
 import ./values { Field, Type }
 
 pub type Line =
   | comment
   | text(List<Piece>)
-  | input(Field)
+  | input(Origin, Field)
+  | include(name: Text, arguments: List<Binding>)
   | define(name: Text, Expression)
   | assertion(condition: Expression, message: Text)
   | open_for(Loop)
   | open_if(condition: Expression)
   | close(Closer)
+
+// Where a declared variable's value comes from: the site file, or the include's `with`.
+pub type Origin = site | param
 
 // A line that ends a block, and may start the next branch of an `if`.
 pub type Closer = else_if(condition: Expression) | otherwise | end
@@ -41,7 +45,9 @@ pub fn parse(line: Str) -> Line {
 fn parse_directive(edit input: Scanner) -> Line {
   start = input
   match input.eat_word(name_bytes) {
-    "site" => :input(parse_field(edit input))
+    "site" => :input(:site, parse_field(edit input))
+    "param" => :input(:param, parse_field(edit input))
+    "include" => :include(literals.parse_text(edit input), parse_arguments(edit input))
     "let" => {
       name = parse_name(edit input)
       expect_symbol(edit input, "=")
@@ -64,6 +70,16 @@ fn parse_directive(edit input: Scanner) -> Line {
       fail unexpected(edit input, "a directive after % (write %% for a line that starts with %)")
     }
   }
+}
+
+fn parse_arguments(edit input: Scanner) -> List<Binding> {
+  var arguments = List<Binding>(), has_more = input.eat_keyword("with", name_bytes)
+  while has_more {
+    expressions.parse_binding(edit input, edit arguments)
+    has_more = input.eat_token(",")
+  }
+
+  arguments
 }
 
 fn parse_loop(edit input: Scanner) -> Loop {

@@ -112,13 +112,18 @@ fn parse_items(edit input: Scanner, close: Str) -> List<Expression> {
 fn parse_fields(edit input: Scanner) -> List<Binding> {
   var fields = List<Binding>()
   while has_another(edit input, "}", is_first: fields.is_empty()) {
-    name = parse_name(edit input)
-    if fields.any(field => field.name == name) { fail input.error("`{name}` is given twice") }
-    expect_symbol(edit input, "=")
-    fields.push(Binding { name, value: parse(edit input) })
+    parse_binding(edit input, edit fields)
   }
 
   fields
+}
+
+// Reads `name = value`, and adds it to the others.
+pub fn parse_binding(edit input: Scanner, edit bindings: List<Binding>) {
+  name = parse_name(edit input)
+  if bindings.any(earlier => earlier.name == name) { fail input.error("`{name}` is given twice") }
+  expect_symbol(edit input, "=")
+  bindings.push(Binding { name, value: parse(edit input) })
 }
 
 // Reads the comma before an item in brackets, or else the closing bracket. The last item may have

@@ -72,6 +72,43 @@ test "a broken template is reported once" with scenarios {
   })
 }
 
+test "includes are found from the main template's folder" with scenarios {
+  with_tool(() => {
+    write_file("t/top.fw", `% include "parts/a.fw"`)
+    write_file("t/parts/a.fw", "\n% include \"main.fw\"")
+    expect run_command("print t/top.fw s/oslo.site")
+      == CommandResult { stdout: "\n{oslo_configuration}" }
+
+    trail = `
+        included from t/parts/a.fw:2: % include "main.fw"
+        included from t/top.fw:1: % include "parts/a.fw"
+
+      `
+
+    expect run_command("print t/top.fw s/tiny.site")
+      == CommandResult { exit_code: 1, stderr: tiny_report + trail }
+  })
+}
+
+test "an include can't leave that folder, or come back under another name" with scenarios {
+  bad_path = "an include's path starts in the main template's folder, and has no `.` or `..`"
+  (name, message) = each(
+    ("../s/oslo.site", bad_path),
+    ("/s/oslo.site", bad_path),
+    ("./top.fw", bad_path),
+    ("", bad_path),
+    ("top.fw", "this include leads back to itself: top.fw -> top.fw"),
+    ("gone.fw", "t/gone.fw: no such file or folder"),
+  )
+
+  with_tool(() => {
+    write_file("t/top.fw", "% include \"{name}\"")
+    outcome = run_command("print t/top.fw s/oslo.site")
+    expect outcome.exit_code == 1 and outcome.stdout == ""
+    expect outcome.stderr.starts_with("fwx: {message}\n  at t/top.fw:1:")
+  })
+}
+
 test "a wrong command line exits with 2" with scenarios {
   with_tool(() => {
     expect run_command("check t/main.fw").exit_code == 2

@@ -2,31 +2,42 @@
 import ./directives { Loop, Piece }
 import ./evaluator { Miscalculation, Scope, evaluate, evaluate_as }
 import ./expressions { Expression }
+import ./includes { Linked }
 import ./problems { Problem }
 import ./sites { Site }
-import ./templates { Branch, Input, Statement, Template }
+import ./templates { Branch, Include, Input, Statement, Template }
 import ./values { Mistake, Value }
 
 // Returns the whole configuration, or fails with a Problem and gives none of it.
-pub fn render(template: Template, site: Site) -> Text uses nothing {
-  var frame = Frame { template, scope: Scope() }, output = ""
-  for input in template.inputs { frame.scope[input.name] = site_value(template, input, site) }
-  frame.run_block(template.body, edit output) catch TooDeep(_) { panic("no block is open yet") }
+pub fn render(main: Linked, site: Site) -> Text uses nothing {
+  var output = ""
+  expand(main, site, Scope(), edit output) catch TooDeep(_) { panic("no block is open yet") }
   output
 }
 
-fn site_value(template: Template, input: Input, site: Site) -> Value {
-  value = site.get(input.name)
-    else fail template.source.problem(input.line, "{site.path()} doesn't define `{input.name}`")
-
-  values.conform(value, input.type, input.name) catch Mistake(mistake) {
-    definition = site.definition(input.name) else panic("the site has this variable")
-    fail template.source.problem(input.line, mistake.message).with_step(definition)
-  }
+fn expand(linked: Linked, site: Site, arguments: Scope, edit output: Text) {
+  var frame = Frame { template: linked.template, included: linked.included, site, scope: Scope() }
+  for input in linked.template.inputs { frame.scope[input.name] = frame.receive(input, arguments) }
+  frame.run_block(linked.template.body, edit output)
 }
 
 // A template that's being expanded, and the variables that it can see.
-type Frame { template: read Template, scope: Scope }
+type Frame { template: read Template, included: [Frozen<Linked>], site: read Site, scope: Scope }
+
+// Returns a declared variable's value, checked against its type.
+fn Frame.receive(self, input: Input, arguments: Scope) -> Value {
+  value = match input.origin {
+    :param => arguments.get(input.name) else panic("linking checked the include's arguments")
+    :site => @site.get(input.name)
+      else fail @template.source.problem(input.line, "{@site.path()} doesn't define `{input.name}`")
+  }
+
+  values.conform(value, input.type, input.name) catch Mistake(mistake) {
+    problem = @template.source.problem(input.line, mistake.message)
+    if input.origin is :param { fail problem }
+    fail problem.with_step(@site.definition(input.name) else panic("the site has this variable"))
+  }
+}
 
 fn Frame.run_block(edit self, body: [Statement], edit output: Text) {
   max_depth expressions.max_nesting
@@ -52,10 +63,19 @@ fn Frame.run(edit self, statement: Statement, edit output: Text) {
     :assert(condition, message) => if not @holds(condition) {
       fail evaluator.explain(Mistake { message }, condition, @scope)
     }
+    :include(index) => @include(@template.includes[index], @included[index], edit output)
     :repeat(header, body) => @repeat(statement.line, header, body, edit output)
     :choose(branches) => for branch in branches {
       if @is_taken(branch) { return @run_block(branch.body, edit output) }
     }
+  }
+}
+
+fn Frame.include(self, include: Include, linked: Linked, edit output: Text) {
+  arguments = Map.of(include.arguments, given => (given.name, evaluate(given.value, @scope)))
+  expand(linked, @site, arguments, edit output) catch Problem(problem) {
+    variables = arguments.map((name, value) => value.assigned_to(name))
+    fail problem.with_step(@template.source.step(:included_from, include.line, variables))
   }
 }
 

@@ -1,11 +1,14 @@
 import ./problems { Source }
 
 // Returns the configuration, or else the report of what went wrong.
-fn expand(template: Str, site: Str = "lan = 10.4.0.0/16") -> Text {
-  render(
-    templates.parse(Source("main.fw", template)),
-    sites.parse(Source("oslo.site", site)),
-  ) catch Problem(problem) {
+fn outcome(template: Str, site: Str = "lan = 10.4.0.0/16", parts: [(Text, Text)] = []) -> Text {
+  {
+    linked = includes.link("main.fw", Source("main.fw", template), name => {
+      Source(name, (parts.first_where(part => part.0 == name) else panic("no such part")).1)
+    })
+
+    render(linked, sites.parse(Source("oslo.site", site)))
+  } catch Problem(problem) {
     problem.report()
   }
 }
@@ -19,25 +22,25 @@ test "holes are filled, and directives leave no line behind" {
       allow {{ guest }} via {{guest.address(10)}} # kept
     `
 
-  expect expand(template) == "\n  allow 10.4.2.0/24 via 10.4.2.10 # kept\n"
+  expect outcome(template) == "\n  allow 10.4.2.0/24 via 10.4.2.10 # kept\n"
 }
 
 test "text comes through as it was written" {
-  expect expand("") == ""
-  expect expand("é\t \r\n% let a = 1\r\nlast") == "é\t \r\nlast\n"
-  expect expand(`  %% 5% {a}} {{ "{{" }} {{{ 80 }}}`) == "  % 5% \{a}} \{\{ \{80}\n"
+  expect outcome("") == ""
+  expect outcome("é\t \r\n% let a = 1\r\nlast") == "é\t \r\nlast\n"
+  expect outcome(`  %% 5% {a}} {{ "{{" }} {{{ 80 }}}`) == "  % 5% \{a}} \{\{ \{80}\n"
 }
 
 test "a template sees only the variables and fields that it declares" {
-  expect expand(`{{ lan }}`) == "`lan` isn't defined here\n  at main.fw:1: \{\{ lan }}"
-  expect expand("% site wan: prefix")
+  expect outcome(`{{ lan }}`) == "`lan` isn't defined here\n  at main.fw:1: \{\{ lan }}"
+  expect outcome("% site wan: prefix")
     == "oslo.site doesn't define `wan`\n  at main.fw:1: % site wan: prefix"
-  expect expand("% site v: \{id: number}\n\{\{ v.net }}", `v = {id = 1, net = 10.0.0.1}`)
+  expect outcome("% site v: \{id: number}\n\{\{ v.net }}", `v = {id = 1, net = 10.0.0.1}`)
     .starts_with("the record \{id = 1} has no `.net`")
 }
 
 test "a site's address is refused where the template declares a prefix" {
-  expect expand("% site nets: [prefix]", "# Oslo\nnets = [10.4.0.0/24, 10.4.1.0]") == """
+  expect outcome("% site nets: [prefix]", "# Oslo\nnets = [10.4.0.0/24, 10.4.1.0]") == """
     nets[1] must be a prefix, but it's the address 10.4.1.0
       at main.fw:1: % site nets: [prefix]
       defined at oslo.site:2: nets = [10.4.0.0/24, 10.4.1.0]
@@ -45,7 +48,7 @@ test "a site's address is refused where the template declares a prefix" {
 }
 
 test "a calculation is checked even if nothing uses it" {
-  expect expand("% site lan: prefix\n% let n = 256\n% let spare = lan.subnet(24, n)") == """
+  expect outcome("% site lan: prefix\n% let n = 256\n% let spare = lan.subnet(24, n)") == """
     subnet 256 is outside 10.4.0.0/16, whose /24 subnets are 0 to 255
       at main.fw:3: % let spare = lan.subnet(24, n)
           lan = 10.4.0.0/16
@@ -72,7 +75,7 @@ test "loops go over lists and numbers" {
     % end
     `
 
-  expect expand(template) == "0:80\n1:80\n1:443\n0\n"
+  expect outcome(template) == "0:80\n1:80\n1:443\n0\n"
 }
 
 test "only the first branch that holds is expanded" {
@@ -90,15 +93,15 @@ test "only the first branch that holds is expanded" {
     `
 
   (n, word) = each((0, "none"), (1, "one"), (2, "two"), (4, "many"))
-  expect expand(template, "n = {n}") == "{word}\n"
-  expect expand(template, "n = 3")
+  expect outcome(template, "n = {n}") == "{word}\n"
+  expect outcome(template, "n = 3")
     == "6 / 0 divides by zero\n  at main.fw:6: % else if 6 / (n - 3) < 0\n      n = 3"
 }
 
 test "a name ends with its block" {
-  expect expand("% if true\n% let a = 1\n% end\n\{\{ a }}").starts_with("`a` isn't defined here")
-  expect expand("% for a in [1]\n% end\n\{\{ a }}").starts_with("`a` isn't defined here")
-  expect expand("% let a = 1\n% for a in [1]\n% end").starts_with("`a` is already defined")
+  expect outcome("% if true\n% let a = 1\n% end\n\{\{ a }}").starts_with("`a` isn't defined here")
+  expect outcome("% for a in [1]\n% end\n\{\{ a }}").starts_with("`a` isn't defined here")
+  expect outcome("% let a = 1\n% for a in [1]\n% end").starts_with("`a` is already defined")
 }
 
 test "a mistake in a loop says which turn it was" {
@@ -109,7 +112,7 @@ test "a mistake in a loop says which turn it was" {
     % end
     `
 
-  expect expand(template) == `
+  expect outcome(template) == `
     subnet 2 is outside 10.4.0.0/16, whose /17 subnets are 0 to 1
       at main.fw:3: {{ lan.subnet(17, n) }}
           lan = 10.4.0.0/16
@@ -121,9 +124,71 @@ test "a mistake in a loop says which turn it was" {
 
 test "a template can state a rule of its own" {
   rule = `% assert lan.length <= 16, "the LAN is too small"`
-  expect expand("% site lan: prefix\n{rule}") == ""
-  expect expand("% site lan: prefix\n{rule}", "lan = 10.4.0.0/17")
+  expect outcome("% site lan: prefix\n{rule}") == ""
+  expect outcome("% site lan: prefix\n{rule}", "lan = 10.4.0.0/17")
     == "the LAN is too small\n  at main.fw:2: {rule}\n      lan = 10.4.0.0/17"
+}
+
+test "an included template gets its params and the site's variables, and no others" {
+  parts: List<(Text, Text)> = [
+    ("a", "% param n: number\n% site lan: prefix\n% let own = 1\n\{\{ lan.subnet(24, n) }}"),
+    ("peek", `{{ lan }}`),
+  ]
+
+  expect outcome("% let lan = 5\n% include \"a\" with n = lan\nend", parts: parts)
+    == "10.4.5.0/24\nend\n"
+  expect outcome("% let lan = 5\n% include \"peek\"", parts: parts)
+    .starts_with("`lan` isn't defined here")
+  expect outcome("% include \"a\" with n = 1\n\{\{ own }}", parts: parts)
+    .starts_with("`own` isn't defined here")
+}
+
+test "an address is refused where a param is a prefix" {
+  expect outcome(`% include "a" with net = 10.4.0.1`, parts: [("a", "% param net: prefix")]) == `
+    net must be a prefix, but it's the address 10.4.0.1
+      at a:1: % param net: prefix
+      included from main.fw:1: % include "a" with net = 10.4.0.1
+          net = 10.4.0.1
+    `
+}
+
+test "an address keeps its parent through lists, records and includes" {
+  template = "% site hosts: [\{ip: address}]\n% include \"a\" with ip = hosts[0].ip"
+  site = `hosts = [{ip = 10.4.0.0/24.last}]`
+  expect outcome(template, site, [("a", "% param ip: address\n\{\{ ip + 1 }}")])
+    .starts_with("10.4.0.255 + 1 is outside 10.4.0.0/24")
+}
+
+// One template in a chain of includes.
+data Link { blank_lines: Int where 0 <= it <= 3, is_in_loop: Bool, is_in_else: Bool }
+
+test "a mistake is traced through every include, and through no finished one" (chain: List<Link>) {
+  var parts: List<(Text, Text)> = [("fine", "text")], trace = ""
+  for depth, link in chain {
+    var lines: List<Text> = ["% param n: number", `% include "fine"`], steps = ""
+    lines.grow_by(link.blank_lines, "")
+    if link.is_in_loop {
+      lines.push("% for turn in [7]")
+      steps = "\n  in the loop at {depth}:{lines.size}: % for turn in [7]\n      turn = 7"
+    }
+
+    if link.is_in_else { lines.append(["% if false", "% else"]) }
+    include = "% include \"{depth + 1}\" with n = n + 1"
+    lines.push(include)
+    trace = "\n  included from {depth}:{lines.size}: {include}\n      n = {depth + 5}{steps}{trace}"
+    if link.is_in_else { lines.push("% end") }
+    if link.is_in_loop { lines.push("% end") }
+    parts.push(("{depth}", lines.join("\n")))
+  }
+
+  parts.push(("{chain.size}", "% param n: number\n\{\{ 10.0.0.0/30.address(n) }}"))
+  expect outcome(`% include "0" with n = 4`, parts: parts) == """
+    address {chain.size + 4} is outside 10.0.0.0/30, whose addresses are 0 to 3
+      at {chain.size}:2: \{\{ 10.0.0.0/30.address(n) }}
+          n = {chain.size + 4}{trace}
+      included from main.fw:1: % include "0" with n = 4
+          n = 4
+    """
 }
 
 table Unbalanced | template: Str               | report: Str {
@@ -137,8 +202,9 @@ table Unbalanced | template: Str               | report: Str {
 
 test "blocks have to be balanced" {
   case = each(Unbalanced.all)
-  expect expand(case.template).starts_with(case.report)
-  expect expand("% if true\n".repeat(5000)).starts_with("this is nested more than 1000 levels deep")
+  expect outcome(case.template).starts_with(case.report)
+  expect outcome("% if true\n".repeat(5000))
+    .starts_with("this is nested more than 1000 levels deep")
 }
 
 table Malformed  | line: Str                      | message: Str {
@@ -155,6 +221,6 @@ table Malformed  | line: Str                      | message: Str {
 
 test "a malformed line is refused" {
   case = each(Malformed.all)
-  expect expand("% site lan: prefix\n{case.line}\n")
+  expect outcome("% site lan: prefix\n{case.line}\n")
     == "{case.message}\n  at main.fw:2: {case.line}"
 }

@@ -51,9 +51,3 @@ pub fn Site.get(self, name: Str) -> read Value? { @variables.get(name) }
 
 // Says where a variable came from, if the site has it.
 pub fn Site.definition(self, name: Str) -> Step? { @source.step(:defined_at, try @lines.get(name)) }
-
-// A site is named after its file, so sites/oslo.site is oslo.
-pub fn name_of(path: Str) -> Str {
-  (before, after) = path.cut_last('/')
-  (after else before).trim_suffix(".site")
-}

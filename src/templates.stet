@@ -1,14 +1,21 @@
 // Parses a template's lines into statements.
 import scan
-import ./directives { Closer, Loop, Piece }
-import ./expressions { Expression }
+import ./directives { Closer, Loop, Origin, Piece }
+import ./expressions { Binding, Expression }
 import ./problems { Problem, Source }
 import ./values { Type }
 
-pub data Template { source: Source, inputs: List<Input> = [], body: List<Statement> = [] }
+pub data Template {
+  source: Source,
+  inputs: List<Input> = [],
+  includes: List<Include> = [],
+  body: List<Statement> = [],
+}
 
 // A variable that the template declares. It can see no others from outside.
-pub data Input { line: Int, name: Text, type: Type }
+pub data Input { line: Int, origin: Origin, name: Text, type: Type }
+
+pub data Include { line: Int, name: Text, arguments: List<Binding> }
 
 pub data Statement { line: Int, action: Action }
 
@@ -18,6 +25,7 @@ pub type Action =
   | assert(condition: Expression, message: Text)
   | repeat(Loop, body: List<Statement>)
   | choose(List<Branch>)
+  | include(index: Size)  // in the template's `includes`
 
 // One part of an `if`. The `else` has no condition.
 pub data Branch { line: Int, condition: Expression?, body: List<Statement> }
@@ -47,8 +55,15 @@ fn Parser.parse_block(edit self, is_nested: Bool = true) -> (List<Statement>, Cl
     line = @line
     match parsed {
       :comment => {}
-      :input(_) if is_nested => fail @problem(line, "a declaration can't be inside `if` or `for`")
-      :input(field) => @template.declare(Input { line, name: field.name, type: field.type })
+      :input(_, _) if is_nested =>
+        fail @problem(line, "a declaration can't be inside `if` or `for`")
+      :input(origin, field) => {
+        @template.declare(Input { line, origin, name: field.name, type: field.type })
+      }
+      :include(name, arguments) => {
+        body.push(Statement { line, action: :include(@template.includes.size) })
+        @template.includes.push(Include { line, name, arguments })
+      }
       :text(pieces) => body.push(Statement { line, action: :write(pieces) })
       :define(name, value) => body.push(Statement { line, action: :define(name, value) })
       :assertion(test, message) => body.push(Statement { line, action: :assert(test, message) })
