@@ -4,4 +4,5 @@ stet 55 sha384:26ddffcae810c9e652173bd82c143449b901fbec22662ef3d37be99e9c436ea6b
 limits src/main.stet
   // Includes are in the main template's folder, which isn't an argument and so can't be listed.
   may read anything
-  only src/main may use files
+  may edit $--out
+  only src/main, src/inputs, src/outputs may use files

@@ -1,85 +1,115 @@
-// The fwx command. It reads templates and site files, and gives out each site's configuration.
+// The fwx command, which gives out each site's configuration, or else reports its error.
 import cli
 import io
-import ./includes { Linked, Unreadable }
-import ./problems { Problem, Source }
+import ./includes { Linked }
+import ./inputs { Loaded, load_template, site_name }
+import ./outputs { Clash }
+import ./problems { Problem }
 import ./renderer
-import ./sites
 
 // Expands a firewall configuration template with each site's variables.
 type Command =
-  | print(template: cli.File, site: cli.File)    // print one site's configuration
+  | print(template: cli.File, site: cli.File)  // print one site's configuration
+  | write(template: cli.File, sites: SiteFiles, Write)  // save each site's as FOLDER/SITE.conf
   | check(template: cli.File, sites: SiteFiles)  // report every site's errors, and write nothing
 
 type SiteFiles = List<cli.File> where it.size > 0
 
-Command is cli.Cli
+data Write {
+  out: cli.File,  // where to save the configurations
+}
 
+Command is cli.Cli
+Write is cli.Cli { out as "-o --out FOLDER" }
+
+// If sites fail in different ways, the command exits with the highest of their codes.
 const exit_mistake: u8 = 1
+const exit_usage: u8 = 2
 const exit_output_lost: u8 = 3
 
 fn main() -> u8 {
   command = cli.read<Command>("fwx") catch e { return cli.report(e) }
   match command {
-    :print(template, site) => print_site(load_template(template), site)
-    :check(template, site_files) => check_sites(load_template(template), site_files)
-  } catch Problem(problem) {
-    io.print_error("fwx: {problem.report()}\nfwx: no site gets output from a broken template")
-    exit_mistake
+    :print(template, site) => print_site(load_template(template).template, site)
+    :write(template, sites, options) =>
+      write_sites(load_template(template), sites, options.out.path())
+    :check(template, sites) => check_sites(load_template(template).template, sites)
+  } catch e {
+    match e {
+      Problem(problem) => {
+        complain(problem.report())
+        complain("no site gets output from a broken template")
+        exit_mistake
+      }
+      Clash(clash) => {
+        complain("{clash.message}, so nothing was saved")
+        exit_usage
+      }
+    }
   }
 }
 
-fn print_site(template: Linked, file: cli.File) -> u8 {
-  configuration = expand_site(template, file) else return exit_mistake
+fn print_site(template: Linked, site: cli.File) -> u8 {
+  configuration = expand_site(template, site) else return exit_mistake
   io.write_stdout(configuration) catch e {
-    return io.report(exit_output_lost, "fwx: the output is incomplete: {e}")
+    complain("the output is incomplete: {e}")
+    return exit_output_lost
   }
 
   0
 }
 
-fn check_sites(template: Linked, files: [cli.File]) -> u8 {
-  failed = files.count(file => expand_site(template, file) is none)
-  if failed == 0 { return 0 }
-  io.report(exit_mistake, "fwx: {failed} of {files.size} sites failed")
+fn write_sites(loaded: Loaded, sites: [cli.File], folder: Path) -> u8 {
+  outputs.check_names(sites)
+  outputs.check_inputs_are_kept(folder, loaded.paths, sites)
+  io.make_folders(folder) catch e {
+    complain("nothing was saved: {e.unquoted()}")
+    return exit_output_lost
+  }
+
+  summarize(sites.map(site => write_site(loaded.template, site, folder)))
+}
+
+fn write_site(template: Linked, site: cli.File, folder: Path) -> u8 {
+  path = outputs.path_for(folder, site)
+  shown = outputs.shown_path_for(folder, site)
+  configuration = expand_site(template, site) else {
+    // If the disk can't say whether there's an old file, it's safer to warn.
+    if io.exists(path) catch _ { true } {
+      complain("site {site_name(site)}: {shown} wasn't updated, and may be out of date")
+    }
+
+    return exit_mistake
+  }
+
+  io.save(path, configuration) catch e {
+    complain("site {site_name(site)}: couldn't save {io.Error { ..e, path: shown }.unquoted()}")
+    return exit_output_lost
+  }
+
+  0
+}
+
+fn check_sites(template: Linked, sites: [cli.File]) -> u8 {
+  summarize(sites.map(site => if expand_site(template, site) is none { exit_mistake } else { 0 }))
 }
 
 // Returns the site's whole configuration, or reports its error and returns none.
-fn expand_site(template: Linked, file: cli.File) -> Text? {
-  renderer.render(template, sites.parse(read_source(file))) catch Problem(problem) {
-    io.print_error("fwx: site {site_name(file)}: {problem.report()}")
+fn expand_site(template: Linked, site: cli.File) -> Text? {
+  renderer.render(template, inputs.load_site(site)) catch Problem(problem) {
+    complain("site {site_name(site)}: {problem.report()}")
     none
   }
 }
 
-// An include names a file by its path from the main template's folder, which it can't leave. So a
-// file has one name, whichever template includes it.
-fn load_template(file: cli.File) -> Linked {
-  main_name = file_name(file)
-  folder = file.setting().parent_folder()
-  includes.link(main_name, read_source(file), name => {
-    path = folder.inside(name) else fail Unreadable {
-      message: "an include's path starts in the main template's folder, and has no `.` or `..`",
-    }
+// Takes each site's exit code, and returns the command's.
+fn summarize(codes: [u8]) -> u8 {
+  failed = codes.count(code => code != 0)
+  if failed > 0 {
+    complain("{failed} of {codes.size.with_noun("site", "sites")} failed")
+  }
 
-    shown = file.text().trim_suffix(main_name) + name
-    text = io.read_text(path) catch e {
-      fail Unreadable { message: io.Error { ..e, path: shown }.unquoted() }
-    }
-
-    Source(shown, text)
-  })
+  codes.max() else 0
 }
 
-fn read_source(file: cli.File) -> Source {
-  text = io.read_text(file.path()) catch e { fail Problem { message: e.unquoted(), trace: [] } }
-  Source(file.text(), text)
-}
-
-// A site is named after its file, so sites/oslo.site is oslo.
-fn site_name(file: cli.File) -> Str { file_name(file).trim_suffix(".site") }
-
-fn file_name(file: cli.File) -> Str {
-  (before, after) = file.text().cut_last('/')
-  after else before
-}
+fn complain(message: Str) { io.print_error("fwx: {message}") }

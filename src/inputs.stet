@@ -1,0 +1,47 @@
+// Reads the templates and site files that the command line names.
+import cli
+import io
+import ./includes { Linked, Unreadable }
+import ./problems { Problem, Source }
+import ./sites { Site }
+
+// `paths` has every file that the template was read from.
+pub data Loaded { template: Linked, paths: List<Path> }
+
+// An include names a file by its path from the main template's folder, which it can't leave. So a
+// name means the same file, whichever template includes it.
+pub fn load_template(file: cli.File) -> Loaded {
+  main_name = file_name(file)
+  folder = file.setting().parent_folder()
+  var paths: List<Path> = [file.path()]
+  template = includes.link(main_name, read_source(file), name => {
+    path = folder.inside(name) else fail Unreadable {
+      message: "an include's path starts in the main template's folder, and has no `.` or `..`",
+    }
+
+    shown = file.text().trim_suffix(main_name) + name
+    text = io.read_text(path) catch e {
+      fail Unreadable { message: io.Error { ..e, path: shown }.unquoted() }
+    }
+
+    paths.push(path)
+    Source(shown, text)
+  })
+
+  Loaded { template, paths }
+}
+
+pub fn load_site(file: cli.File) -> Site { sites.parse(read_source(file)) }
+
+// A site is named after its file, so sites/oslo.site is oslo.
+pub fn site_name(file: cli.File) -> Str { file_name(file).trim_suffix(".site") }
+
+fn read_source(file: cli.File) -> Source {
+  text = io.read_text(file.path()) catch e { fail Problem { message: e.unquoted(), trace: [] } }
+  Source(file.text(), text)
+}
+
+fn file_name(file: cli.File) -> Str {
+  (before, after) = file.text().cut_last('/')
+  after else before
+}
