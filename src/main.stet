@@ -27,6 +27,16 @@ const exit_mistake: u8 = 1
 const exit_usage: u8 = 2
 const exit_output_lost: u8 = 3
 
+// All that's ever saved or printed is the whole text of an expansion that has just succeeded.
+claim before io.save(_, saved, _) { last renderer.render returned text and saved == text.bytes }
+
+claim before io.write_stdout(printed) {
+  last renderer.render returned text and printed == text.bytes
+}
+
+claim never uses files except [files.read, io.make_folders, io.save]
+claim never uses Stdout except [io.write_stdout, cli.read, cli.report]
+
 fn main() -> u8 {
   command = cli.read<Command>("fwx") catch e { return cli.report(e) }
   match command {
@@ -71,6 +81,16 @@ fn write_sites(loaded: Loaded, sites: [cli.File], folder: Path) -> u8 {
 }
 
 fn write_site(template: Linked, site: cli.File, folder: Path) -> u8 {
+  // A site's file gets that site's configuration, and success means that it was saved.
+  claim before io.save(target, saved, _) {
+    target.bytes == outputs.path_for(folder, site).bytes
+      and last inputs.load_site(site) returned variables
+      and last renderer.render(_, variables) returned text
+      and saved == text.bytes
+  }
+
+  claim (result == 0) == io.save returned _
+
   path = outputs.path_for(folder, site)
   shown = outputs.shown_path_for(folder, site)
   configuration = expand_site(template, site) else {
