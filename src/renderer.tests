@@ -224,3 +224,72 @@ test "a malformed line is refused" {
   expect outcome("% site lan: prefix\n{case.line}\n")
     == "{case.message}\n  at main.fw:2: {case.line}"
 }
+
+// Between them, these use every directive and most kinds of expression.
+const sample_site = `
+  lan = 10.4.0.0/16  # é
+  vlans = [{id = 2, name = "a\"b"}, {id = -1 + 4 * 2 / 1 % 9, name = "c"}]
+  `
+
+const sample_template = `
+  % site lan: prefix
+  % site vlans: [{id: number, name: text}]
+  % for at, vlan in vlans
+  % let net = lan.subnet(24, vlan.id)
+  % assert not net.overlaps(10.9.0.0/16) or at >= 9, "é"
+  % if vlans[at].name == "c"
+  %% {{ if true then net.last - 1 else 10.4.0.1.within(lan) }}
+  % else if false
+  % else
+  % for n in 1 to 2
+  é {{{ [n, net].join(", ") }}}
+  % end
+  % end
+  % end
+  `
+
+expect outcome(sample_template, sample_site)
+  == "é \{1, 10.4.2.0/24}\né \{2, 10.4.2.0/24}\n% 10.4.7.254\n"
+
+// Replaces one character, or cuts the text there.
+fn damaged(text: Str, position: u16, replacement: Char?) -> Text {
+  var result = ""
+  for at, char in text.char_list() {
+    result.push_char(
+      if at == Int(position) % text.char_count() { replacement else break } else { char }
+    )
+  }
+
+  result
+}
+
+test "damaged input gives a configuration or a report, and never a crash" (
+  position: u16,
+  replacement: Char?,
+) {
+  text = each(
+    outcome(damaged(sample_template, position, replacement), sample_site),
+    outcome(sample_template, damaged(sample_site, position, replacement)),
+  )
+
+  expect is_whole_or_traced(text)
+}
+
+test "no cut or stray symbol crashes it, wherever it is" {
+  replacement: Char? = each<Char?>(none, '\n', '"', '{', '.', '0', 'é')
+  for position in 0..sample_template.char_count() {
+    expect is_whole_or_traced(
+      outcome(damaged(sample_template, u16(position), replacement), sample_site)
+    )
+  }
+
+  for position in 0..sample_site.char_count() {
+    expect is_whole_or_traced(
+      outcome(sample_template, damaged(sample_site, u16(position), replacement))
+    )
+  }
+}
+
+fn is_whole_or_traced(text: Str) -> Bool {
+  text.is_empty() or text.ends_with("\n") or text.contains("\n  at ")
+}

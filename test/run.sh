@@ -29,5 +29,17 @@ expect_exit 1 "$PROGRAM" print main.fw tiny.site
 expect_text err 'site tiny: subnet 2 is outside 10.9.0.0/23'
 test ! -s out
 
+# A link is another name for a template, but it can't hide a circle or leave the folder.
+mkdir templates
+echo '% include "alias.fw"' > templates/circle.fw
+ln -s circle.fw templates/alias.fw
+expect_exit 1 "$PROGRAM" print templates/circle.fw oslo.site
+expect_text err 'leads back to itself'
+
+echo '% include "outside.fw"' > templates/escape.fw
+ln -s ../oslo.site templates/outside.fw
+expect_exit 1 "$PROGRAM" print templates/escape.fw oslo.site
+expect_text err 'templates/outside.fw: access is denied'
+
 expect_exit 0 "$PROGRAM" --help
 expect_text out usage

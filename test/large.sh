@@ -1,0 +1,31 @@
+#!/bin/sh
+# Runs the built program on many sites, a large configuration and the deepest nesting.
+set -eu
+
+printf '%% site lan: prefix\n%% for n in 0 to lan.size - 1\n' > main.fw
+printf '%% include "host.fw" with ip = lan.address(n)\n%% end\n' >> main.fw
+printf '%% param ip: address\nallow {{ ip }}\n' > host.fw
+
+# A line for each of a million addresses.
+echo 'lan = 10.16.0.0/12' > huge.site
+"$PROGRAM" print main.fw huge.site > out
+test "$(wc -l < out)" -eq 1048576
+test "$(tail -n 1 out)" = 'allow 10.31.255.255'
+
+# 250 sites, each of which gets its own addresses.
+mkdir sites
+for n in $(seq 250); do echo "lan = 10.0.$n.0/24" > "sites/$n.site"; done
+"$PROGRAM" write main.fw sites/*.site --out configs
+for n in $(seq 250); do test "$(grep -c "^allow 10\.0\.$n\." "configs/$n.conf")" -eq 256; done
+
+# The deepest includes, around the deepest expression, still fit on the stack.
+for n in $(seq 999); do echo "% include \"$((n + 1)).fw\"" > "$n.fw"; done
+echo "{{ $(printf '[%.0s' $(seq 990))10.0.0.0/30.address(4)$(printf ']%.0s' $(seq 990)) }}" > 1000.fw
+if "$PROGRAM" print 1.fw huge.site > out 2> err; then exit 1; fi
+grep -q 'address 4 is outside 10.0.0.0/30' err
+test "$(grep -c 'included from' err)" -eq 999
+
+# One level more is refused.
+echo '% include "1.fw"' > 0.fw
+if "$PROGRAM" print 0.fw huge.site > out 2> err; then exit 1; fi
+grep -q 'nested more than 1000 levels deep' err
