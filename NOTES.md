@@ -13,3 +13,15 @@
 5. An address is never accepted where a prefix belongs.
 6. An include that leads back to itself is refused.
 7. A site's configuration depends only on the templates and its own site file. It never gets another site's values or another site's file.
+
+## Other rules
+- A site stops at its first error, so each run reports one for each site. A site file that can't be read is that site's error.
+- Every variable in a site file is calculated, so a mistake in one is an error even if no template uses it. A branch that isn't taken isn't calculated, and nor is the right side of an `and` or an `or` that's already decided.
+- A negative number never counts from the end. It's outside the prefix or the list.
+- A prefix's network and broadcast addresses count as inside it, and a prefix is its own subnet 0 at its own length.
+- `write` saves nothing, and exits with 2, if two sites have the same name (ignoring case), or if an output file is one of the templates or site files. It makes the output folder if that's missing.
+- Files are UTF-8, and a byte-order mark is dropped. A line keeps its ending, LF or CR LF, and a last line with none gets LF. An include's indentation isn't applied to its lines.
+- An address with a leading zero, such as 10.04.0.1, is refused, since some tools read that as octal.
+- Numbers have 64 bits, and overflow is an error.
+- Expressions, blocks and includes nest at most 1,000 deep, so that runaway input gets a report and not a crash. Each operator in a chain counts as a level.
+- `and`, `or`, `not`, `if`, `then`, `else`, `true` and `false` can't be names.

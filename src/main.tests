@@ -198,3 +198,34 @@ test "output that can't be delivered exits with 3" with scenarios {
     expect process.wait_for_exit(1m) == 3
   })
 }
+
+const example = embed "../example/"
+const readme: Str = embed "../README.md"
+
+test "the example gives what the README says" with scenarios {
+  with_tool(() => {
+    for (name, contents) in example { write_file(name, contents) }
+    outcome = run_command("write templates/main.fw sites/lima.site sites/oslo.site --out configs")
+    expect outcome.exit_code == 1 and outcome.stderr.starts_with("fwx: site lima: subnet 20")
+    expect readme.contains(outcome.stderr.lines().map(line => "    {line}\n").join(""))
+    expect read_file("configs/lima.conf") is none
+    expect read_file("configs/oslo.conf") == `
+      hostname fw-oslo
+      ip name-server 10.4.0.10 9.9.9.9
+      !
+      ip access-list extended staff
+       permit ip 10.4.2.0 0.0.0.255 any
+      interface Vlan2
+       ip address 10.4.2.1 255.255.255.0
+       ip access-group staff in
+      !
+      ip access-list extended guest
+       deny ip any 10.4.0.0 0.0.255.255
+       permit ip 10.4.20.0 0.0.0.255 any
+      interface Vlan20
+       ip address 10.4.20.1 255.255.255.0
+       ip access-group guest in
+
+      `
+  })
+}
