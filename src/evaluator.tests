@@ -102,6 +102,25 @@ test "landing outside the parent is an error that gives the values" {
     == "10.4.1.255 + 1 is outside 10.4.1.0/24 (10.4.1.0 to 10.4.1.255)"
 }
 
+test "however an address is taken from a prefix, it can't spill next door" {
+  start = each("10.4.2.0/24.first", "10.4.2.0/24.address(0)", "10.4.2.0/24.last - 255")
+  range = "10.4.2.0/24 (10.4.2.0 to 10.4.2.255)"
+  expect answer("{start} + 255") == "10.4.2.255"
+  expect answer("{start} - 1") == "10.4.2.0 - 1 is outside {range}"
+  expect answer("{start} + 256") == "10.4.2.0 + 256 is outside {range}"
+}
+
+test "`.within` replaces the parent that an address has" {
+  expect answer("lan.address(255).within(10.4.0.0/24) + 1")
+    == "10.4.0.255 + 1 is outside 10.4.0.0/24 (10.4.0.0 to 10.4.0.255)"
+  expect answer("lan.address(256).within(10.4.0.0/24)") == "10.4.1.0 is outside 10.4.0.0/24"
+  expect answer("10.4.0.0/24.last.within(lan) + 1") == "10.4.1.0"
+}
+
+test "a mask has no parent" {
+  expect answer(each("lan.netmask + 1", "lan.wildcard - 1")).contains("has no parent prefix")
+}
+
 test "a subnet can't be larger than its parent" {
   length = each(-1, 15, 33)
   expect answer(each("lan.subnet({length}, 0)", "lan.subnet_count({length})"))

@@ -16,9 +16,9 @@ pub type Address { pub readonly position: Position, pub readonly parent: Prefix?
   claim if @parent is some(prefix) { holds(prefix, @position) }
 
 // How many addresses a prefix of this length has, and which they are, as CIDR defines them.
-spec fn block_size(length: Length) -> Int { 1 << (32 - length) }
+pub spec fn block_size(length: Length) -> Int { 1 << (32 - length) }
 
-spec fn holds(prefix: Prefix, position: Int) -> Bool {
+pub spec fn holds(prefix: Prefix, position: Int) -> Bool {
   prefix.first <= position < prefix.first + block_size(prefix.length)
 }
 
@@ -96,10 +96,18 @@ pub fn Prefix.last_address(self) -> Address {
 }
 
 // Such as 255.255.255.0 for a /24.
-pub fn Prefix.netmask(self) -> Address { Address.at((1 << 32) - @size()) }
+pub fn Prefix.netmask(self) -> Address {
+  claim result.position == (1 << 32) - block_size(@length) and result.parent is none
+
+  Address.at((1 << 32) - @size())
+}
 
 // Such as 0.0.0.255 for a /24.
-pub fn Prefix.wildcard(self) -> Address { Address.at(@size() - 1) }
+pub fn Prefix.wildcard(self) -> Address {
+  claim result.position == block_size(@length) - 1 and result.parent is none
+
+  Address.at(@size() - 1)
+}
 
 pub fn Prefix.has(self, address: Address) -> Bool {
   claim result == holds(self, address.position)

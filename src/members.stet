@@ -1,5 +1,5 @@
 // What a template can ask of a value after a dot, as in `lan.subnet(24, 2)`.
-import ./ipv4 { Address, Prefix }
+import ./ipv4 { Address, Prefix, block_size, holds }
 import ./operators
 import ./values { Mistake, Value, wrong_type }
 
@@ -21,7 +21,40 @@ pub table Member | argument_count: Size | usage: Str {
   text           | 0                    | ".text"
 }
 
+// Whether the value is the address at this position, with this parent.
+spec fn is_address(value: Value, position: Int, parent: Prefix?) -> Bool {
+  value is :address(found) and found.position == position and found.parent == parent
+}
+
 pub fn get(target: Value, name: Str, arguments: [Value]) -> Value {
+  // A field is given as it's stored, and any other name means the member of that name.
+  claim if succeeds and target is :record(fields) {
+    fields.get(name) is some(field) and identical(result, field)
+  }
+
+  claim if target is not :record(_) {
+    if Member.from_name(name) is some(member) and arguments.size == member.argument_count {
+      if call(target, member, arguments) returns answer {
+        succeeds and identical(result, answer)
+      } else {
+        fails
+      }
+    } else {
+      fails
+    }
+  }
+
+  // No member, even one that's added later, gives a way out of the prefix that it's asked of.
+  claim if succeeds and target is :prefix(parent) and result is :address(found) {
+    found.parent is none or found.parent == parent
+  }
+
+  claim if succeeds and target is :prefix(parent) and result is :prefix(found) {
+    every position: Int {
+      if holds(found, position) { holds(parent, position) }
+    }
+  }
+
   if target is :record(fields) {
     field = fields.get(name) else fail no_member(target, name)
     if not arguments.is_empty() {
@@ -47,22 +80,68 @@ fn call(target: Value, member: Member, arguments: [Value]) -> Value {
     target is :prefix(_)
   }
 
+  claim if succeeds and member is :size | :contains { target is :prefix(_) | :list(_) }
   claim if succeeds and member is :overlaps | :within { arguments[0] is :prefix(_) }
 
-  // The subnet or the address is the one that was asked for.
-  claim if succeeds and member is :subnet {
-    target is :prefix(parent)
-      and arguments is [:number(length), :number(index)]
-      and result is :prefix(found)
-      and parent.subnet(length, index) == found
+  // A subnet or an address is given exactly when it's inside its parent, and is the one that was
+  // asked for. An address is then held to that parent, whichever it had before.
+  claim if member is :subnet {
+    if target is :prefix(parent)
+        and arguments is [:number(length), :number(index)]
+        and parent.subnet(length, index) is some(wanted) {
+      succeeds and result is :prefix(found) and found == wanted
+    } else {
+      fails
+    }
   }
 
-  claim if succeeds and member is :address {
-    target is :prefix(parent)
-      and arguments is [:number(index)]
-      and result is :address(found)
-      and parent.address(index) == found
+  claim if member is :address {
+    if target is :prefix(parent)
+        and arguments is [:number(index)]
+        and holds(parent, parent.first + index) {
+      succeeds and is_address(result, parent.first + index, parent)
+    } else {
+      fails
+    }
   }
+
+  claim if member is :within {
+    if target is :address(loose)
+        and arguments is [:prefix(parent)]
+        and holds(parent, loose.position) {
+      succeeds and is_address(result, loose.position, parent)
+    } else {
+      fails
+    }
+  }
+
+  claim if member is :first and target is :prefix(parent) {
+    succeeds and is_address(result, parent.first, parent)
+  }
+
+  claim if member is :last and target is :prefix(parent) {
+    succeeds and is_address(result, parent.first + block_size(parent.length) - 1, parent)
+  }
+
+  // A mask is in no prefix, so nothing can be added to it.
+  claim if member is :netmask and target is :prefix(parent) {
+    succeeds and is_address(result, (1 << 32) - block_size(parent.length), none)
+  }
+
+  claim if member is :wildcard and target is :prefix(parent) {
+    succeeds and is_address(result, block_size(parent.length) - 1, none)
+  }
+
+  claim if member is :as_prefix and target is :address(host) {
+    succeeds and result is :prefix(found) and found.first == host.position and found.length == 32
+  }
+
+  // Those are all the ways to get an address or a prefix.
+  claim if succeeds and result is :address(_) {
+    member is :address | :within | :first | :last | :netmask | :wildcard
+  }
+
+  claim if succeeds and result is :prefix(_) { member is :subnet | :as_prefix }
 
   role = "what comes before `.{member.name}`"
   match member {
