@@ -56,6 +56,13 @@ test "addresses compare by their place, whatever their parents" {
   expect answer("10.4.1.0 - start") == "256"
 }
 
+test "prefixes, text and bools are equal or not, and have no order" {
+  (one, other) =
+    each(("lan", "10.4.0.0/17"), ("lan", "10.5.0.0/16"), (`"a"`, `"A"`), ("true", "false"))
+  expect answer("[{one} == {one}, {one} == {other}, {one} != {other}]") == "[true, false, true]"
+  expect answer("{one} < {other}").starts_with("can't compare")
+}
+
 test "types are never mixed" {
   expect answer("lan == start") == "can't compare the prefix 10.4.0.0/16 with the address 10.4.0.0"
   expect answer("lan + 1") == "can't use `+` on the prefix 10.4.0.0/16 and the number 1"
@@ -149,11 +156,22 @@ test "an address is refused wherever a prefix belongs" {
     == "can't compare the prefix 10.4.0.0/16 with the address 10.4.0.0"
 }
 
+test "a member refuses a value of the wrong type" {
+  expect answer("lan.address(start)")
+    == "an address's number must be a number, but it's the address 10.4.0.0"
+  expect answer(each("lan.within(lan)", "lan.as_prefix"))
+    .ends_with("must be an address, but it's the prefix 10.4.0.0/16")
+  expect answer("lan.contains(n)")
+    == "the argument of `.contains` must be an address or a prefix, but it's the number 3"
+  expect answer("[1].join(n)") == "a separator must be text, but it's the number 3"
+}
+
 test "lists are searched and joined, and members are spelled out" {
   expect answer("[[1, 2].size, [1, 2].contains(2), [].contains(2)]") == "[2, true, false]"
   expect answer(`[lan, 80].join(", ") + n.text`) == `"10.4.0.0/16, 803"`
   expect answer(`{size = 1}.size`) == "1"
   expect answer("lan.subnet(24)") == "`.subnet` is written `.subnet(LENGTH, NUMBER)`"
+  expect answer(`{id = 1}.id(2)`) == "the field `id` takes no arguments"
   expect answer("lan.gateway") == "the prefix 10.4.0.0/16 has no `.gateway`"
 }
 

@@ -116,10 +116,16 @@ pub fn Prefix.has(self, address: Address) -> Bool {
 }
 
 pub fn Prefix.covers(self, other: Prefix) -> Bool {
+  claim result == every position: Int {
+    if holds(other, position) { holds(self, position) }
+  }
+
   @has(other.first_address()) and @has(other.last_address())
 }
 
 pub fn Prefix.overlaps(self, other: Prefix) -> Bool {
+  claim result == any position: Int { holds(self, position) and holds(other, position) }
+
   @has(other.first_address()) or other.has(@first_address())
 }
 

@@ -136,6 +136,23 @@ fn call(target: Value, member: Member, arguments: [Value]) -> Value {
     succeeds and result is :prefix(found) and found.first == host.position and found.length == 32
   }
 
+  // Templates guard their own plans with these, in an `assert`.
+  claim if target is :prefix(prefix) {
+    match (member, arguments) {
+      (:length, _) => succeeds and result == :number(prefix.length)
+      (:size, _) => succeeds and result == :number(prefix.size())
+      (:subnet_count, [:number(length)]) => if prefix.subnet_count(length) is some(count) {
+        succeeds and result == :number(count)
+      } else {
+        fails
+      }
+      (:contains, [:address(inner)]) => succeeds and result == :bool(prefix.has(inner))
+      (:contains, [:prefix(inner)]) => succeeds and result == :bool(prefix.covers(inner))
+      (:overlaps, [:prefix(other)]) => succeeds and result == :bool(prefix.overlaps(other))
+      else => true
+    }
+  }
+
   // Those are all the ways to get an address or a prefix.
   claim if succeeds and result is :address(_) {
     member is :address | :within | :first | :last | :netmask | :wildcard

@@ -1,11 +1,12 @@
 // What each operator does with each type of value. No value is ever converted to make it fit.
 import ./expressions { Operator }
-import ./ipv4 { Address }
+import ./ipv4 { Address, holds }
 import ./values { Mistake, Value }
 
 pub fn apply(left: Value, operator: Operator, right: Value) -> Value {
-  // An operator never makes a prefix, and only makes an address by moving one within its parent.
-  claim if succeeds { result is not :prefix(_) }
+  // An operator never makes a prefix or a record, and only makes an address by moving one within
+  // its parent.
+  claim if succeeds { result is not :prefix(_) | :record(_) }
   claim if succeeds and result is :address(moved) {
     left is :address(start)
       and right is :number(steps)
@@ -13,6 +14,39 @@ pub fn apply(left: Value, operator: Operator, right: Value) -> Value {
       and moved.parent == start.parent
       and moved.position == start.position + if operator is :plus { steps } else { -steps }
   }
+
+  // Such a move is refused only if it leaves that parent.
+  claim if (left, operator, right) is (:address(start), :plus | :minus, :number(steps)) {
+    wanted = start.position + if operator is :plus { steps } else { -steps }
+    if start.parent is some(parent) and holds(parent, wanted) {
+      succeeds and result is :address(_)
+    } else {
+      fails
+    }
+  }
+
+  // A subnet's or an address's number never wraps around on its way to being used.
+  claim if succeeds and result is :number(answer) {
+    match (left, operator, right) {
+      (:number(a), :plus, :number(b)) => answer == a + b
+      (:number(a), :minus, :number(b)) => answer == a - b
+      (:number(a), :times, :number(b)) => answer == a * b
+      (:number(a), :divided, :number(b)) => b != 0 and answer == a.floor_div(b)
+      (:number(a), :remainder, :number(b)) => b != 0 and answer == a.floor_mod(b)
+      (:address(a), :minus, :address(b)) => answer == a.position - b.position
+      else => false
+    }
+  }
+
+  // Joining lists changes none of their items, so their addresses keep their parents.
+  claim if succeeds and result is :list(joined) {
+    left is :list(front)
+      and right is :list(back)
+      and identical(joined.value, front.value + back.value)
+  }
+
+  // An address can't even be compared with a prefix.
+  claim if (left, right) is (:address(_), :prefix(_)) | (:prefix(_), :address(_)) { fails }
 
   match (left, operator, right) {
     (:bool(a), :either, :bool(b)) => :bool(a or b)
@@ -40,6 +74,10 @@ pub fn apply(left: Value, operator: Operator, right: Value) -> Value {
 }
 
 pub fn negate(value: Value) -> Value {
+  claim if succeeds {
+    value is :number(number) and result is :number(answer) and answer == -number
+  }
+
   apply(:number(0), :minus, :number(value.as_number("a negated value")))
 }
 
