@@ -37,10 +37,34 @@ pub spec fn has_type(value: Value, wanted: Type) -> Bool {
   }
 }
 
+// Whether `kept` is the value with just its declared fields, and no other change at any depth.
+pub spec fn is_declared_part(kept: Value, value: Value, wanted: Type) -> Bool {
+  match wanted {
+    :number | :text | :bool | :address | :prefix => identical(kept, value)
+    :list(item_type) => value is :list(items)
+      and kept is :list(kept_items)
+      and kept_items.size == items.size
+      and every index in 0..items.size {
+        is_declared_part(kept_items[index], items[index], item_type)
+      }
+    :record(fields) => value is :record(given)
+      and kept is :record(kept_fields)
+      and every field in fields { kept_fields.has(field.name) }
+      and every name, part in kept_fields {
+        given.get(name) is some(whole) and any field in fields {
+          field.name == name and is_declared_part(part, whole, field.type)
+        }
+      }
+  }
+}
+
 // Checks a value against its declared type. Records lose the fields that weren't declared, so that
 // a template can't use a value whose type nobody checked. `name` is for messages.
 pub fn conform(value: Value, wanted: Type, name: Str) -> Value {
   claim succeeds == has_type(value, wanted)
+
+  // So an address keeps its place and its parent, and a list keeps its items in their order.
+  claim if succeeds { is_declared_part(result, value, wanted) }
 
   match (value, wanted) {
     (:number(_), :number) | (:text(_), :text) | (:bool(_), :bool) => value

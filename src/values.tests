@@ -32,6 +32,13 @@ test "fields that weren't declared are dropped" {
   expect conform(list([vlan(lan)]), :list(with_net()), "vlans").written() == `[{net = 10.4.0.0/16}]`
 }
 
+test "a checked address keeps its parent" {
+  host: Value = :address(Prefix.around(Address.at(0x0a04_0200), 24).last_address())
+  hosts = list([record(Map.of_pairs([("ip", host)])), record(Map.of_pairs([("ip", gateway)]))])
+  expect conform(host, :address, "host") == host
+  expect conform(hosts, :list(:record([Field { name: "ip", type: :address }])), "hosts") == hosts
+}
+
 test "text is printed as it is, and quoted in a message" {
   expect Value.text(`a "b" \`).printed() == `a "b" \`
   expect Value.text(`a "b" \`).described() == `the text "a \"b\" \\"`
