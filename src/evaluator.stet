@@ -1,5 +1,6 @@
 // Works out an expression's value.
-import ./expressions { Expression, max_nesting }
+import ./expressions { Binding, Expression, max_nesting }
+import ./meaning { means }
 import ./members
 import ./operators
 import ./values { Mistake, Value }
@@ -12,6 +13,13 @@ pub type Scope = Map<Text, Value>
 pub data Miscalculation { message: Text, offset: Size, variables: List<Text> }
 
 pub fn evaluate(expression: Expression, scope: Scope) -> Value {
+  // The only expression that has a meaning and is refused is one that nests too deeply.
+  claim if fails Miscalculation(e) and meaning.of(expression, scope.entry_list()) is not none {
+    e.message == expressions.too_deep
+  }
+
+  claim if succeeds { means(expression, scope.entry_list(), result) }
+
   evaluate_as(expression, scope, value => value)
 }
 
@@ -33,18 +41,21 @@ pub fn evaluate_as<T: Owned>(
 
 fn evaluate_nested(expression: Expression, scope: Scope) -> Value {
   max_depth max_nesting
+  claim if meaning.of(expression, scope.entry_list()) is not none { succeeds or fails TooDeep {} }
+  claim if succeeds { means(expression, scope.entry_list(), result) }
 
   calculate(expression, scope) catch Mistake(mistake) { fail explain(mistake, expression, scope) }
 }
 
 fn calculate(expression: Expression, scope: Scope) -> Value {
+  claim if meaning.of(expression, scope.entry_list()) is not none { succeeds or fails TooDeep {} }
+  claim if succeeds { means(expression, scope.entry_list(), result) }
+
   match expression.form {
     :literal(value) => value
-    :variable(name) => scope.get(name) else fail Mistake { message: "`{name}` isn't defined here" }
-    :list(items) => values.list(items.map(item => evaluate_nested(item, scope)))
-    :record(fields) => {
-      values.record(Map.of(fields, field => (field.name, evaluate_nested(field.value, scope))))
-    }
+    :variable(name) => look_up(name, scope)
+    :list(items) => values.list(evaluate_items(items, scope))
+    :record(fields) => values.record_of(evaluate_fields(fields, scope))
     :negation(inner) => operators.negate(evaluate_nested(inner, scope))
     :opposite(inner) => :bool(not evaluate_nested(inner, scope).as_bool("what follows `not`"))
     :binary(left, operator, right) => {
@@ -59,9 +70,35 @@ fn calculate(expression: Expression, scope: Scope) -> Value {
     :item(list, index) => item_of(evaluate_nested(list, scope), evaluate_nested(index, scope))
     :member(target, name, arguments) => {
       owner = evaluate_nested(target, scope)
-      members.get(owner, name, arguments.map(argument => evaluate_nested(argument, scope)))
+      members.get(owner, name, evaluate_items(arguments, scope))
     }
   }
+}
+
+fn look_up(name: Str, scope: Scope) -> Value {
+  claim if meaning.look_up(scope.entry_list(), name) is some(meant) {
+    succeeds and identical(result, meant)
+  } else {
+    fails
+  }
+
+  scope.get(name) else fail Mistake { message: "`{name}` isn't defined here" }
+}
+
+fn evaluate_items(items: [Expression], scope: Scope) -> List<Value> {
+  spec wanted = meaning.of_items(items, scope.entry_list())
+  claim if succeeds { wanted is some(meant) and identical(result, meant) }
+  claim if wanted is not none { succeeds or fails TooDeep {} }
+
+  items.map(item => evaluate_nested(item, scope))
+}
+
+fn evaluate_fields(fields: [Binding], scope: Scope) -> List<(Text, Value)> {
+  spec wanted = meaning.of_bindings(fields, scope.entry_list())
+  claim if succeeds { wanted is some(meant) and identical(result, meant) }
+  claim if wanted is not none { succeeds or fails TooDeep {} }
+
+  fields.map(field => (field.name, evaluate_nested(field.value, scope)))
 }
 
 fn item_of(list: Value, index: Value) -> Value {

@@ -74,7 +74,30 @@ test "types are never mixed" {
 test "only the side that's needed is calculated" {
   expect answer("[true or 1 / 0, false and 1 / 0, if n > 2 then 1 else 1 / 0]")
     == "[true, false, 1]"
+  expect answer("if n > 3 then 1 / 0 else 2") == "2"
   expect answer("[false or true, true and false, not true]") == "[true, false, false]"
+}
+
+test "a mistake in any part that's needed is the whole expression's" {
+  around = each(
+    "[1, ?].size",
+    "\{a = ?, b = 1}.b",
+    "-?",
+    "not ?",
+    "? + 1",
+    "1 + ?",
+    "false or ?",
+    "true and ?",
+    "if ? then 1 else 1",
+    "if true then ? else 1",
+    "if false then 1 else ?",
+    "?[0]",
+    "[1][?]",
+    "?.text",
+    "[].contains(?)",
+  )
+  expect answer(around.replace("?", "lan.address(-1)"))
+    == "address -1 is outside 10.4.0.0/16, whose addresses are 0 to 65535"
 }
 
 test "lists, records and text" {

@@ -23,6 +23,15 @@ const described_levels = 3
 pub fn list(take items: List<Value>) -> Value { :list(Frozen.of(items)) }
 pub fn record(take fields: Map<Text, Value>) -> Value { :record(Frozen.of(fields)) }
 
+pub fn record_of(fields: [(Text, Value)]) -> Value {
+  claim result is :record(made) and every field in fields { made.has(field.0) }
+  claim result is :record(made) and every name, value in made {
+    any field in fields { field.0 == name and identical(field.1, value) }
+  }
+
+  record(Map.of(fields, field => field))
+}
+
 pub spec fn has_type(value: Value, wanted: Type) -> Bool {
   match wanted {
     :number => value is :number(_)
