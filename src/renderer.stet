@@ -1,8 +1,10 @@
 // Expands a template for one site.
 import ./directives { Loop, Piece }
 import ./evaluator { Miscalculation, Scope, evaluate, evaluate_as }
+import ./expansion { Context }
 import ./expressions { Expression }
 import ./includes { Linked }
+import ./meaning
 import ./problems { Problem }
 import ./sites { Site }
 import ./templates { Branch, Include, Input, Statement, Template }
@@ -10,24 +12,63 @@ import ./values { Mistake, Value }
 
 // Returns the whole configuration, or fails with a Problem and gives none of it.
 pub fn render(main: Linked, site: Site) -> Text uses nothing {
+  // So there's no text if there's an error on any line that's reached, in any include.
+  claim if succeeds { expansion.of(main, site, []) == result.bytes }
+
   var output = ""
-  expand(main, site, Scope(), edit output) catch TooDeep(_) { panic("no block is open yet") }
+  expand(main, site, [], edit output) catch TooDeep(_) { panic("no block is open yet") }
   output
 }
 
-fn expand(linked: Linked, site: Site, arguments: Scope, edit output: Text) {
+fn expand(linked: Linked, site: Site, arguments: [(Text, Value)], edit output: Text) {
+  claim if succeeds {
+    adds(old output, output, expansion.of(linked, site, arguments))
+  }
+
   var frame = Frame { template: linked.template, included: linked.included, site, scope: Scope() }
-  for input in linked.template.inputs { frame.scope[input.name] = frame.receive(input, arguments) }
+  for at, input in linked.template.inputs {
+    invariant frame.sees(expansion.of_inputs(linked.template.inputs[..at], site, arguments))
+
+    frame.define(input.line, input.name, frame.receive(input, arguments))
+  }
+
   frame.run_block(linked.template.body, edit output)
+}
+
+// Whether there's a text that's wanted, and it's just what the output has gained.
+spec fn adds(before: Str, after: Str, wanted: [u8]?) -> Bool {
+  wanted is some(text) and after.bytes == before.bytes + text
 }
 
 // A template that's being expanded, and the variables that it can see.
 type Frame { template: read Template, included: [Frozen<Linked>], site: read Site, scope: Scope }
 
+spec fn Frame.context(self) -> Context {
+  Context { includes: @template.includes, included: @included, site: @site, scope: @variables() }
+}
+
+spec fn Frame.variables(self) -> [meaning.Variable] { @scope.entry_list() }
+
+spec fn Frame.sees(self, wanted: [meaning.Variable]?) -> Bool {
+  wanted is some(variables) and identical(@variables(), variables)
+}
+
+// Whether the oldest variables are these, so that forgetting the others brings them back.
+spec fn Frame.still_has(self, outer: [meaning.Variable]) -> Bool {
+  outer.size <= @scope.size and identical(@variables()[..outer.size], outer)
+}
+
 // Returns a declared variable's value, checked against its type.
-fn Frame.receive(self, input: Input, arguments: Scope) -> Value {
+fn Frame.receive(self, input: Input, arguments: [(Text, Value)]) -> Value {
+  claim if succeeds {
+    expansion.of_input(input, @site, arguments) is some(wanted) and identical(result, wanted)
+  }
+
   value = match input.origin {
-    :param => arguments.get(input.name) else panic("linking checked the include's arguments")
+    :param => {
+      given = arguments.first_where(argument => argument.0 == input.name)
+      (given else panic("linking checked the include's arguments")).1
+    }
     :site => @site.get(input.name)
       else fail @template.source.problem(input.line, "{@site.path()} doesn't define `{input.name}`")
   }
@@ -41,9 +82,18 @@ fn Frame.receive(self, input: Input, arguments: Scope) -> Value {
 
 fn Frame.run_block(edit self, body: [Statement], edit output: Text) {
   max_depth expressions.max_nesting
+  claim if succeeds { @sees(old @variables()) }
+  claim if succeeds {
+    (old @context()).block(body) is some(done) and adds(old output, output, done.text)
+  }
 
   outer_size = @scope.size
-  for statement in body {
+  for at, statement in body {
+    invariant @still_has(old @variables())
+    invariant (old @context()).block(body[..at]) is some(done)
+      and adds(old output, output, done.text)
+      and @sees(done.scope)
+
     @run(statement, edit output) catch e {
       match e {
         Problem(problem) => fail problem
@@ -57,6 +107,13 @@ fn Frame.run_block(edit self, body: [Statement], edit output: Text) {
 }
 
 fn Frame.run(edit self, statement: Statement, edit output: Text) {
+  claim if succeeds { @still_has(old @variables()) }
+  claim if succeeds {
+    (old @context()).statement(statement) is some(done)
+      and adds(old output, output, done.text)
+      and @sees(done.scope)
+  }
+
   match statement.action {
     :write(pieces) => @write(pieces, edit output)
     :define(name, expression) => @define(statement.line, name, evaluate(expression, @scope))
@@ -65,17 +122,33 @@ fn Frame.run(edit self, statement: Statement, edit output: Text) {
     }
     :include(index) => @include(@template.includes[index], @included[index], edit output)
     :repeat(header, body) => @repeat(statement.line, header, body, edit output)
-    :choose(branches) => for branch in branches {
-      if @is_taken(branch) { return @run_block(branch.body, edit output) }
-    }
+    :choose(branches) => @choose(branches, edit output)
   }
 }
 
 fn Frame.include(self, include: Include, linked: Linked, edit output: Text) {
-  arguments = Map.of(include.arguments, given => (given.name, evaluate(given.value, @scope)))
+  claim if succeeds {
+    meaning.of_bindings(include.arguments, @variables()) is some(given)
+      and adds(old output, output, expansion.of(linked, @site, given))
+  }
+
+  arguments = include.arguments.map(given => (given.name, evaluate(given.value, @scope)))
+  prove meaning.of_bindings(include.arguments, @variables()) is some(given)
+    and identical(arguments, given)
   expand(linked, @site, arguments, edit output) catch Problem(problem) {
-    variables = arguments.map((name, value) => value.assigned_to(name))
+    variables = arguments.map(((name, value)) => value.assigned_to(name))
     fail problem.with_step(@template.source.step(:included_from, include.line, variables))
+  }
+}
+
+fn Frame.choose(edit self, branches: [Branch], edit output: Text) {
+  claim if succeeds { @sees(old @variables()) }
+  claim if succeeds { adds(old output, output, (old @context()).choose(branches)) }
+
+  for at, branch in branches {
+    invariant @context().choose(branches[at..]) == @context().choose(branches)
+
+    if @is_taken(branch) { return @run_block(branch.body, edit output) }
   }
 }
 
@@ -85,19 +158,34 @@ fn Frame.is_taken(self, branch: Branch) -> Bool {
 }
 
 fn Frame.holds(self, condition: Expression) -> Bool {
+  claim if succeeds { @context().holds(condition) == result }
+
   evaluate_as(condition, @scope, value => value.as_bool("a condition"))
 }
 
 fn Frame.repeat(edit self, line: Int, header: Loop, body: [Statement], edit output: Text) {
+  spec outer = old @context()
+  claim if succeeds {
+    @sees(outer.scope) and adds(old output, output, outer.repeat(header, body))
+  }
+
   match header.items {
     :list(list) => {
       items = evaluate_as(list, @scope, value => value.as_list("what a loop goes over"))
-      for count, item in items { @run_turn(line, header, count, item, body, edit output) }
+      for count, item in items {
+        invariant @sees(outer.scope)
+        invariant adds(old output, output, outer.over_items(header, body, items[..count]))
+
+        @run_turn(line, header, count, item, body, edit output)
+      }
     }
     :numbers(start, end) => {
       first = evaluate_as(start, @scope, value => value.as_number("a loop's first value"))
       last = evaluate_as(end, @scope, value => value.as_number("a loop's last value"))
       for number in first..=last {
+        invariant @sees(outer.scope)
+        invariant adds(old output, output, outer.over_numbers(header, body, first, number - 1))
+
         @run_turn(line, header, number - first, :number(number), body, edit output)
       }
     }
@@ -113,6 +201,11 @@ fn Frame.run_turn(
   body: [Statement],
   edit output: Text,
 ) {
+  claim if succeeds { @sees(old @variables()) }
+  claim if succeeds {
+    adds(old output, output, (old @context()).turn(header, body, count, item))
+  }
+
   outer_size = @scope.size
   if header.counter is some(counter) { @define(line, counter, :number(count)) }
   @define(line, header.item, item)
@@ -124,7 +217,13 @@ fn Frame.run_turn(
 }
 
 fn Frame.write(self, pieces: [Piece], edit output: Text) {
-  for piece in pieces {
+  claim if succeeds {
+    @context().pieces(pieces) is some(text) and adds(old output, output, text + ['\n'])
+  }
+
+  for at, piece in pieces {
+    invariant adds(old output, output, @context().pieces(pieces[..at]))
+
     match piece {
       :plain(text) => output.add(text)
       :hole(expression) => output.add(evaluate_as(expression, @scope, value => value.printed()))
@@ -136,6 +235,8 @@ fn Frame.write(self, pieces: [Piece], edit output: Text) {
 
 // A name never changes its meaning, so it can't be defined again while it's in scope.
 fn Frame.define(edit self, line: Int, name: Str, take value: Value) {
+  claim if succeeds { @sees(expansion.defined(old @variables(), name, old value)) }
+
   if @scope.has(name) {
     fail @template.source.problem(line, "`{name}` is already defined")
   }
@@ -145,7 +246,11 @@ fn Frame.define(edit self, line: Int, name: Str, take value: Value) {
 
 // Ends the scope of all but the oldest `count` variables.
 fn Frame.forget_after(edit self, count: Size) {
+  claim if count <= old @scope.size { @sees((old @variables())[..count]) }
+
   while @scope.size > count {
+    invariant (old self).still_has(@variables())
+
     newest = copy @scope.key_at(@scope.size - 1)
     @scope.swap_remove(newest)
   }

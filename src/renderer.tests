@@ -159,6 +159,38 @@ test "an address keeps its parent through lists, records and includes" {
     .starts_with("10.4.0.255 + 1 is outside 10.4.0.0/24")
 }
 
+// Every place in a template that calculates. A ? stands for a number from 0 to 3.
+table Place       | lines: Str {
+  hole            | `{{ 1 }} {{ ? }}`
+  definition      | "% let unused = ?"
+  assertion       | `% assert ? >= 0, "negative"`
+  condition       | "% if ? < 0\n% end"
+  later_condition | "% if false\n% else if ? < 0\n% end"
+  loop_list       | "% for item in [?]\n% end"
+  loop_start      | "% for item in ? to -1\n% end"
+  loop_end        | "% for item in 9 to ?\n% end"
+  argument        | `% include "quiet" with unused = ?`
+}
+
+test "a mistake anywhere, even in a loop's last turn, leaves a report and no text" {
+  lines = each(Place.all).lines.replace("?", "(10.0.0.0/30.address(n) - 10.0.0.0)")
+  parts: List<(Text, Text)> = [
+    ("part", "% param n: number\n{lines}"),
+    ("quiet", "% param unused: number"),
+  ]
+  template =
+    "% site top: number\nfirst\n% for n in 0 to top\n% include \"part\" with n = n\n% end\nlast"
+
+  whole = outcome(template, "top = 3", parts)
+  expect whole.starts_with("first\n") and whole.ends_with("\nlast\n")
+
+  report = outcome(template, "top = 4", parts)
+  expect report.starts_with(
+    "address 4 is outside 10.0.0.0/30, whose addresses are 0 to 3\n  at part:"
+  )
+  expect report.contains("\n      n = 4\n  included from main.fw:4: ")
+}
+
 // One template in a chain of includes.
 data Link { blank_lines: Int where 0 <= it <= 3, is_in_loop: Bool, is_in_else: Bool }
 
