@@ -4,35 +4,84 @@ import ./expressions
 import ./problems { Problem, Source }
 import ./templates { Include, Template }
 
-// `included` has an entry for each of the template's includes, in order. A value can't contain
-// itself, so once this is built, no include leads back to where it started.
-pub data Linked { template: Template, included: List<Frozen<Linked>> }
+// A template, under the name that includes call it.
+pub type Linked {
+  pub readonly name: Text,
+  pub readonly template: Template,
+  pub readonly included: List<Frozen<Linked>>,
+}
+  // Every include has been followed, to the template that it names.
+  claim @included.size == @template.includes.size
+  claim every at, include in @template.includes { @included[at].name == include.name }
+
+  // None of them leads back here, however many others it goes through.
+  claim not leads_to(@included, @name)
+
+spec fn leads_to(included: [Frozen<Linked>], name: Text) -> Bool {
+  any linked in included { linked.name == name or leads_to(linked.included, name) }
+}
 
 // The reason that a template's file couldn't be read.
 pub data Unreadable { message: Text }
 
 // `open` has the names of the templates that are being linked, outermost first.
 type Linker { open: List<Text>, finished: Map<Text, Frozen<Linked>> = Map() }
+  claim every name in @open { not @finished.has(name) }
+  claim every name, linked in @finished {
+    linked.name == name and are_finished(linked.included, @finished)
+  }
+
+// Whether these are finished, and all that they lead to.
+spec fn are_finished(included: [Frozen<Linked>], finished: Map<Text, Frozen<Linked>>) -> Bool {
+  every name: Text {
+    if leads_to(included, name) { finished.has(name) }
+  }
+}
+
+// Whether the same templates are open as earlier, and none that was finished has been forgotten.
+spec fn Linker.continues(self, earlier: Linker) -> Bool {
+  @open == earlier.open and every name, _ in earlier.finished { @finished.has(name) }
+}
 
 // `name` is what an include would call the main template. `read_named` finds the others, and gets
 // each name only once.
 pub fn link(name: Str, source: Source, read_named: fn(Str) -> Source fails Unreadable) -> Linked {
+  claim if succeeds {
+    result.name == name
+      and templates.parse(source) returns parsed
+      and identical(result.template, parsed)
+  }
+
   template = templates.parse(source)
   if template.inputs.first_where(input => input.origin is :param) is some(param) {
     fail source.problem(param.line, "nothing includes this template, so it can't have a `param`")
   }
 
   var linker = Linker { open: [name] }
-  linker.link_all(template, read_named)
+  linker.link_all(name, template, read_named)
 }
 
 fn Linker.link_all(
   edit self,
+  name: Str,
   take template: Template,
   read_named: fn(Str) -> Source fails Unreadable,
 ) -> Linked {
+  proved require @open.has(name)
+  claim if succeeds {
+    @continues(old self) and are_finished(result.included, @finished)
+  }
+
+  claim if succeeds {
+    result.name == name and identical(result.template, old template)
+  }
+
   var included = List<Frozen<Linked>>()
-  for include in template.includes {
+  for at, include in template.includes {
+    invariant @continues(old self) and are_finished(included, @finished)
+    invariant included.size == at
+      and every done in 0..at { included[done].name == template.includes[done].name }
+
     linked = @link_one(template.source, include, read_named) catch TooDeep(_) {
       fail template.source.problem(include.line, expressions.too_deep)
     }
@@ -41,7 +90,7 @@ fn Linker.link_all(
     included.push(linked)
   }
 
-  Linked { template, included }
+  Linked { name, template, included }
 }
 
 fn Linker.link_one(
@@ -51,6 +100,10 @@ fn Linker.link_one(
   read_named: fn(Str) -> Source fails Unreadable,
 ) -> Frozen<Linked> {
   max_depth expressions.max_nesting
+  claim if succeeds { @continues(old self) and result.name == include.name }
+  claim if succeeds {
+    @finished.has(include.name) and are_finished(result.included, @finished)
+  }
 
   if @finished.get(include.name) is some(linked) { return linked }
   if @open.find(include.name) is some(start) {
@@ -60,7 +113,9 @@ fn Linker.link_one(
 
   source = read_named(include.name) catch e { fail includer.problem(include.line, e.message) }
   @open.push(include.name)
-  linked = Frozen.of(@link_all(templates.parse(source), read_named)) catch Problem(problem) {
+  linked = Frozen.of(
+    @link_all(include.name, templates.parse(source), read_named)
+  ) catch Problem(problem) {
     fail problem.with_step(includer.step(:included_from, include.line))
   }
 
