@@ -116,6 +116,12 @@ fn check_sites(template: Linked, sites: [cli.File]) -> u8 {
 
 // Returns the site's whole configuration, or reports its error and returns none.
 fn expand_site(template: Linked, site: cli.File) -> Text? {
+  claim after renderer.render failed Problem(problem) {
+    any io.print_error(printed) returned _ {
+      printed == "fwx: site {site_name(site)}: {problem.report()}"
+    }
+  }
+
   renderer.render(template, inputs.load_site(site)) catch Problem(problem) {
     complain("site {site_name(site)}: {problem.report()}")
     none

@@ -45,6 +45,9 @@ pub fn Problem.with_step(take self, take step: Step) -> Problem {
 }
 
 pub fn Problem.report(self) -> Text {
+  // No step is left out or abbreviated, however many there are.
+  claim result.bytes == @message.bytes + @trace.flat_map(step => lines_of(step))
+
   var report = @message
   for step in @trace {
     report.add("\n  {step.relation.words} {step.path}:{step.line}: {step.code}")
@@ -52,4 +55,9 @@ pub fn Problem.report(self) -> Text {
   }
 
   report
+}
+
+spec fn lines_of(step: Step) -> [u8] {
+  "\n  {step.relation.words} {step.path}:{step.line}: {step.code}".bytes
+    + step.variables.flat_map(variable => "\n      {variable}".bytes)
 }

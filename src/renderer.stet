@@ -5,9 +5,10 @@ import ./expansion { Context }
 import ./expressions { Expression }
 import ./includes { Linked }
 import ./meaning
-import ./problems { Problem }
+import ./problems { Problem, Source }
 import ./sites { Site }
 import ./templates { Branch, Include, Input, Statement, Template }
+import ./trail
 import ./values { Mistake, Value }
 
 // Returns the whole configuration, or fails with a Problem and gives none of it.
@@ -15,14 +16,45 @@ pub fn render(main: Linked, site: Site) -> Text uses nothing {
   // So there's no text if there's an error on any line that's reached, in any include.
   claim if succeeds { expansion.of(main, site, []) == result.bytes }
 
+  // An error is never dropped or replaced, and its trace has every include that led there.
+  claim if fails Problem(problem) {
+    is_traced(problem, main.template, main.included)
+  } else {
+    is_untroubled()
+  }
+
   var output = ""
   expand(main, site, [], edit output) catch TooDeep(_) { panic("no block is open yet") }
   output
 }
 
+// Whether this is the problem that was raised, with a step for each include that it came out of.
+spec fn is_traced(problem: Problem, template: Template, included: [Frozen<Linked>]) -> Bool {
+  trail.is_unbroken(problem.trace, template, included)
+    and every Source.problem returned raised {
+      problem.message == raised.message and raised.trace.is_prefix_of(problem.trace)
+    }
+    and every Frame.include(frame, include, _, _) failed failure {
+      if failure is Problem(_) {
+        trail.has_include(problem, frame.template.source.path, include.line)
+      }
+    }
+}
+
+// Whether no problem has been raised at all.
+spec fn is_untroubled() -> Bool {
+  Source.problem never called and Frame.include never failed Problem(_)
+}
+
 fn expand(linked: Linked, site: Site, arguments: [(Text, Value)], edit output: Text) {
   claim if succeeds {
     adds(old output, output, expansion.of(linked, site, arguments))
+  }
+
+  claim if fails Problem(problem) {
+    is_traced(problem, linked.template, linked.included)
+  } else {
+    is_untroubled()
   }
 
   var frame = Frame { template: linked.template, included: linked.included, site, scope: Scope() }
@@ -87,6 +119,12 @@ fn Frame.run_block(edit self, body: [Statement], edit output: Text) {
     (old @context()).block(body) is some(done) and adds(old output, output, done.text)
   }
 
+  claim if fails Problem(problem) {
+    is_traced(problem, @template, @included)
+  } else {
+    is_untroubled()
+  }
+
   outer_size = @scope.size
   for at, statement in body {
     invariant @still_has(old @variables())
@@ -114,6 +152,12 @@ fn Frame.run(edit self, statement: Statement, edit output: Text) {
       and @sees(done.scope)
   }
 
+  claim if fails Problem(problem) {
+    is_traced(problem, @template, @included)
+  } else {
+    is_untroubled()
+  }
+
   match statement.action {
     :write(pieces) => @write(pieces, edit output)
     :define(name, expression) => @define(statement.line, name, evaluate(expression, @scope))
@@ -127,9 +171,25 @@ fn Frame.run(edit self, statement: Statement, edit output: Text) {
 }
 
 fn Frame.include(self, include: Include, linked: Linked, edit output: Text) {
+  proved require any at, each in @included {
+    @template.includes.get(at) is some(own)
+      and own.line == include.line
+      and identical(each.value, linked)
+  }
+
+  claim if fails Problem(problem) {
+    trail.has_include(problem, @template.source.path, include.line)
+  }
+
   claim if succeeds {
     meaning.of_bindings(include.arguments, @variables()) is some(given)
       and adds(old output, output, expansion.of(linked, @site, given))
+  }
+
+  claim if fails Problem(problem) {
+    is_traced(problem, @template, @included)
+  } else {
+    is_untroubled()
   }
 
   arguments = include.arguments.map(given => (given.name, evaluate(given.value, @scope)))
@@ -144,6 +204,11 @@ fn Frame.include(self, include: Include, linked: Linked, edit output: Text) {
 fn Frame.choose(edit self, branches: [Branch], edit output: Text) {
   claim if succeeds { @sees(old @variables()) }
   claim if succeeds { adds(old output, output, (old @context()).choose(branches)) }
+  claim if fails Problem(problem) {
+    is_traced(problem, @template, @included)
+  } else {
+    is_untroubled()
+  }
 
   for at, branch in branches {
     invariant @context().choose(branches[at..]) == @context().choose(branches)
@@ -167,6 +232,12 @@ fn Frame.repeat(edit self, line: Int, header: Loop, body: [Statement], edit outp
   spec outer = old @context()
   claim if succeeds {
     @sees(outer.scope) and adds(old output, output, outer.repeat(header, body))
+  }
+
+  claim if fails Problem(problem) {
+    is_traced(problem, @template, @included)
+  } else {
+    is_untroubled()
   }
 
   match header.items {
@@ -204,6 +275,12 @@ fn Frame.run_turn(
   claim if succeeds { @sees(old @variables()) }
   claim if succeeds {
     adds(old output, output, (old @context()).turn(header, body, count, item))
+  }
+
+  claim if fails Problem(problem) {
+    is_traced(problem, @template, @included)
+  } else {
+    is_untroubled()
   }
 
   outer_size = @scope.size
