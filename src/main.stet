@@ -38,6 +38,9 @@ claim never uses files except [files.read, io.make_folders, io.save]
 claim never uses Stdout except [io.write_stdout, cli.read, cli.report]
 
 fn main() -> u8 {
+  // A script that checks the exit code never deploys after an error.
+  claim if result == 0 { nothing_failed() and inputs.load_template never failed }
+
   command = cli.read<Command>("fwx") catch e { return cli.report(e) }
   match command {
     :print(template, site) => print_site(load_template(template).template, site)
@@ -59,6 +62,13 @@ fn main() -> u8 {
   }
 }
 
+spec fn nothing_failed() -> Bool {
+  inputs.load_site never failed
+    and renderer.render never failed
+    and io.save never failed
+    and io.write_stdout never failed
+}
+
 fn print_site(template: Linked, site: cli.File) -> u8 {
   configuration = expand_site(template, site) else return exit_mistake
   io.write_stdout(configuration) catch e {
@@ -70,6 +80,17 @@ fn print_site(template: Linked, site: cli.File) -> u8 {
 }
 
 fn write_sites(loaded: Loaded, sites: [cli.File], folder: Path) -> u8 {
+  claim if succeeds and result == 0 { nothing_failed() }
+
+  // Nothing is saved until both checks have passed, and then one site's error stops no other.
+  claim before io.save(_, _, _) {
+    outputs.check_names(sites) returned _ and outputs.check_inputs_are_kept returned _
+  }
+
+  claim if succeeds and io.make_folders never failed {
+    every site in sites { write_site(site: site) called }
+  }
+
   outputs.check_names(sites)
   outputs.check_inputs_are_kept(folder, loaded.paths, sites)
   io.make_folders(folder) catch e {
@@ -77,7 +98,14 @@ fn write_sites(loaded: Loaded, sites: [cli.File], folder: Path) -> u8 {
     return exit_output_lost
   }
 
-  summarize(sites.map(site => write_site(loaded.template, site, folder)))
+  var codes = List<u8>()
+  for site in sites {
+    invariant nothing_failed() or any code in codes { code != 0 }
+
+    codes.push(write_site(loaded.template, site, folder))
+  }
+
+  summarize(codes)
 }
 
 fn write_site(template: Linked, site: cli.File, folder: Path) -> u8 {
@@ -90,6 +118,7 @@ fn write_site(template: Linked, site: cli.File, folder: Path) -> u8 {
   }
 
   claim (result == 0) == io.save returned _
+  claim after renderer.render returned _ { io.save called }
 
   path = outputs.path_for(folder, site)
   shown = outputs.shown_path_for(folder, site)
@@ -111,7 +140,17 @@ fn write_site(template: Linked, site: cli.File, folder: Path) -> u8 {
 }
 
 fn check_sites(template: Linked, sites: [cli.File]) -> u8 {
-  summarize(sites.map(site => if expand_site(template, site) is none { exit_mistake } else { 0 }))
+  claim if result == 0 { nothing_failed() }
+  claim every site in sites { expand_site(site: site) called }
+
+  var codes = List<u8>()
+  for site in sites {
+    invariant nothing_failed() or any code in codes { code != 0 }
+
+    codes.push(if expand_site(template, site) is none { exit_mistake } else { 0 })
+  }
+
+  summarize(codes)
 }
 
 // Returns the site's whole configuration, or reports its error and returns none.
@@ -130,6 +169,8 @@ fn expand_site(template: Linked, site: cli.File) -> Text? {
 
 // Takes each site's exit code, and returns the command's.
 fn summarize(codes: [u8]) -> u8 {
+  claim every code in codes { code <= result }
+
   failed = codes.count(code => code != 0)
   if failed > 0 {
     complain("{failed} of {codes.size.with_noun("site", "sites")} failed")

@@ -131,6 +131,15 @@ test "a site doesn't see the variables of the one before it" with scenarios {
   })
 }
 
+test "the exit code shows an error, wherever its site comes" with scenarios {
+  command = each("check", "write -o o")
+  sites = each("s/tiny.site s/oslo.site s/lima.site", "s/oslo.site s/lima.site s/tiny.site")
+  with_tool(() => {
+    expect run_command("{command} t/main.fw {sites}")
+      == CommandResult { exit_code: 1, stderr: "{tiny_report}fwx: 1 of 3 sites failed\n" }
+  })
+}
+
 test "a broken template is reported once" with scenarios {
   with_tool(() => {
     write_file("t/main.fw", "% let")

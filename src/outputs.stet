@@ -15,6 +15,12 @@ pub fn shown_path_for(folder: Path, site: cli.File) -> Text {
 
 // Fails if one site's configuration would replace another's. Some disks ignore case, so this does.
 pub fn check_names(sites: [cli.File]) {
+  claim if succeeds {
+    every later in 0..sites.size, earlier in 0..later {
+      site_name(sites[earlier]) != site_name(sites[later])
+    }
+  }
+
   var taken = Map<Text, Text>()
   for site in sites {
     if taken.put(unicode.name_key(site_name(site)), site.text()) is some(other) {

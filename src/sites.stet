@@ -10,6 +10,10 @@ pub type Site { source: Source, variables: Scope, lines: Map<Text, Int> }
 
 // A value may use the variables above it. Each is calculated now, whether or not it's ever used.
 pub fn parse(take source: Source) -> Site {
+  claim if succeeds {
+    parse_definition never failed and evaluator.evaluate never failed
+  }
+
   var input = literals.scanner(source.text.trim_end())
   var variables = Scope()
   var lines = Map<Text, Int>()

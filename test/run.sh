@@ -41,5 +41,18 @@ ln -s ../oslo.site templates/outside.fw
 expect_exit 1 "$PROGRAM" print templates/escape.fw oslo.site
 expect_text err 'templates/outside.fw: access is denied'
 
+# A link in the output folder can't give one site's configuration to another.
+echo 'lan = 10.5.0.0/16' > lima.site
+mkdir soft hard
+ln -s lima.conf soft/oslo.conf
+expect_exit 3 "$PROGRAM" write main.fw lima.site oslo.site --out soft
+echo 'allow 10.5.2.0/24' | diff - soft/lima.conf
+
+echo earlier > hard/lima.conf
+ln hard/lima.conf hard/oslo.conf
+expect_exit 0 "$PROGRAM" write main.fw lima.site oslo.site --out hard
+echo 'allow 10.5.2.0/24' | diff - hard/lima.conf
+echo 'allow 10.4.2.0/24' | diff - hard/oslo.conf
+
 expect_exit 0 "$PROGRAM" --help
 expect_text out usage
