@@ -137,6 +137,8 @@ pub fn Address.at(position: Position) -> Address {
 
 // Returns none unless the text is four numbers from 0 to 255, with no leading zeros.
 pub fn Address.parse(text: Str) -> Address? {
+  claim if result is some(address) { address.parent is none }
+
   if addr.parse(text) is some(:v4(bits)) { Address.at(bits) } else { none }
 }
 

@@ -14,6 +14,13 @@ pub fn parse(take source: Source) -> Site {
     parse_definition never failed and evaluator.evaluate never failed
   }
 
+  // A value is kept just as it was calculated, so an address keeps its parent.
+  claim if succeeds {
+    every _, kept in result.variables {
+      any evaluator.evaluate returned value { identical(kept, value) }
+    }
+  }
+
   var input = literals.scanner(source.text.trim_end())
   var variables = Scope()
   var lines = Map<Text, Int>()
@@ -51,7 +58,16 @@ fn parse_definition(edit input: Scanner) -> (Text, Expression) {
 }
 
 pub fn Site.path(self) -> Str { @source.path }
-pub fn Site.get(self, name: Str) -> read Value? { @variables.get(name) }
+
+pub fn Site.get(self, name: Str) -> read Value? {
+  claim if @variables.get(name) is some(kept) {
+    result is some(value) and identical(value, kept)
+  } else {
+    result is none
+  }
+
+  @variables.get(name)
+}
 
 // Says where a variable came from, if the site has it.
 pub fn Site.definition(self, name: Str) -> Step? { @source.step(:defined_at, try @lines.get(name)) }

@@ -20,7 +20,12 @@ pub data Mistake { message: Text }
 const described_items = 8
 const described_levels = 3
 
-pub fn list(take items: List<Value>) -> Value { :list(Frozen.of(items)) }
+pub fn list(take items: List<Value>) -> Value {
+  claim result is :list(made) and identical(made.value, old items)
+
+  :list(Frozen.of(items))
+}
+
 pub fn record(take fields: Map<Text, Value>) -> Value { :record(Frozen.of(fields)) }
 
 pub fn record_of(fields: [(Text, Value)]) -> Value {
