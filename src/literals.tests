@@ -20,6 +20,13 @@ test "an address with a length isn't taken for a prefix" {
     == "10.4.0.1/16 isn't a prefix: 10.4.0.1 is an address inside 10.4.0.0/16"
 }
 
+test "one stray bit is enough for that, at any length" {
+  length = each(0..32)
+  address = Address.at(1 << each(0..32 - length))
+  expect literal("{address}/{length}")
+    == "{address}/{length} isn't a prefix: {address} is an address inside 0.0.0.0/{length}"
+}
+
 test "a malformed literal is refused" {
   word = each("10.4.0", "10.4.0.256", "10.04.0.1", "1.5", "1.2.3.4.5")
   expect literal(word)

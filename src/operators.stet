@@ -45,6 +45,19 @@ pub fn apply(left: Value, operator: Operator, right: Value) -> Value {
       and identical(joined.value, front.value + back.value)
   }
 
+  // Numbers and addresses compare by their place.
+  claim if place_of(left) is some(a) and place_of(right) is some(b) and succeeds {
+    match operator {
+      :less => result == :bool(a < b)
+      :at_most => result == :bool(a <= b)
+      :equal => result == :bool(a == b)
+      :unequal => result == :bool(a != b)
+      :at_least => result == :bool(a >= b)
+      :greater => result == :bool(a > b)
+      else => true
+    }
+  }
+
   // An address can't even be compared with a prefix.
   claim if (left, right) is (:address(_), :prefix(_)) | (:prefix(_), :address(_)) { fails }
 
@@ -70,6 +83,14 @@ pub fn apply(left: Value, operator: Operator, right: Value) -> Value {
     else => fail Mistake {
       message: "can't use `{operator.symbol}` on {left.described()} and {right.described()}",
     }
+  }
+}
+
+spec fn place_of(value: Value) -> Int? {
+  match value {
+    :number(number) => number
+    :address(address) => address.position
+    else => none
   }
 }
 

@@ -47,6 +47,27 @@ test "a site's address is refused where the template declares a prefix" {
     """
 }
 
+table Sample | type: Str       | value: Str            | noun: Str {
+  number     | "number"        | "7"                   | "a number"
+  text       | "text"          | `"10.4.0.0/16"`       | "text"
+  bool       | "bool"          | "true"                | "true or false"
+  address    | "address"       | "10.4.0.0"            | "an address"
+  prefix     | "prefix"        | "10.4.0.0/32"         | "a prefix"
+  list       | "[prefix]"      | "[10.4.0.0/16]"       | "a list"
+  record     | `{net: prefix}` | `{net = 10.4.0.0/16}` | "a record"
+}
+
+test "each declared type accepts its own values, and no others" {
+  wanted = each(Sample.all)
+  given = each(Sample.all)
+  text = each(
+    outcome("% site v: {wanted.type}", "v = {given.value}"),
+    outcome("% include \"a\" with v = {given.value}", parts: [("a", "% param v: {wanted.type}")]),
+  )
+
+  expect if wanted == given { text == "" } else { text.starts_with("v must be {wanted.noun}, but") }
+}
+
 test "a calculation is checked even if nothing uses it" {
   expect outcome("% site lan: prefix\n% let n = 256\n% let spare = lan.subnet(24, n)") == """
     subnet 256 is outside 10.4.0.0/16, whose /24 subnets are 0 to 255
@@ -220,6 +241,29 @@ test "a mistake is traced through every include, and through no finished one" (c
           n = {chain.size + 4}{trace}
       included from main.fw:1: % include "0" with n = 4
           n = 4
+    """
+}
+
+test "a report has every value involved, however many there are" {
+  numbers = List.filled_by(each(1, 3, 40), n => n)
+  arguments = numbers.map(n => "v{n} = {n + 4}")
+  include = "% include \"a\" with {arguments.join(", ")}"
+  params = numbers.map(n => "% param v{n}: number\n").join("")
+  part: Text = "{params}% let ip = 10.0.0.0/30.address({numbers.map(n => "v{n}").join(" + ")})"
+
+  // They're listed once under the calculation, and once under the include.
+  listed =
+    outcome(include, parts: [("a", part)]).lines().filter_map(line => line.strip_prefix("      "))
+  expect listed.join(", ") == (arguments + arguments).join(", ")
+}
+
+test "blocks and includes that are only too deep together get a report" {
+  nested = "% if true\n".repeat(600) + "?\n" + "% end\n".repeat(600)
+  report = outcome(nested.replace("?", `% include "a"`), parts: [("a", nested)])
+  expect report == """
+    this is nested more than 1000 levels deep
+      at a:399: % if true
+      included from main.fw:601: % include "a"
     """
 }
 
