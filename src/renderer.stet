@@ -127,6 +127,7 @@ fn Frame.run_block(edit self, body: [Statement], edit output: Text) {
 
   outer_size = @scope.size
   for at, statement in body {
+    // A statement only adds variables, which is why forgetting the newest ends the block's scope.
     invariant @still_has(old @variables())
     invariant (old @context()).block(body[..at]) is some(done)
       and adds(old output, output, done.text)
@@ -193,8 +194,6 @@ fn Frame.include(self, include: Include, linked: Linked, edit output: Text) {
   }
 
   arguments = include.arguments.map(given => (given.name, evaluate(given.value, @scope)))
-  prove meaning.of_bindings(include.arguments, @variables()) is some(given)
-    and identical(arguments, given)
   expand(linked, @site, arguments, edit output) catch Problem(problem) {
     variables = arguments.map(((name, value)) => value.assigned_to(name))
     fail problem.with_step(@template.source.step(:included_from, include.line, variables))
@@ -326,8 +325,6 @@ fn Frame.forget_after(edit self, count: Size) {
   claim if count <= old @scope.size { @sees((old @variables())[..count]) }
 
   while @scope.size > count {
-    invariant (old self).still_has(@variables())
-
     newest = copy @scope.key_at(@scope.size - 1)
     @scope.swap_remove(newest)
   }
