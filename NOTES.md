@@ -20,6 +20,7 @@
 - A negative number never counts from the end. It's outside the prefix or the list.
 - A prefix's network and broadcast addresses count as inside it, and a prefix is its own subnet 0 at its own length.
 - `write` saves nothing, and exits with 2, if two sites have the same name (ignoring case), or if an output file is one of the templates or site files. It makes the output folder if that's missing.
+- An output file that's a symbolic link isn't followed or replaced, so that site isn't saved, and `write` exits with 3.
 - Files are UTF-8, and a byte-order mark is dropped. A line keeps its ending, LF or CR LF, and a last line with none gets LF. An include's indentation isn't applied to its lines.
 - An address with a leading zero, such as 10.04.0.1, is refused, since some tools read that as octal.
 - Numbers have 64 bits, and overflow is an error.

@@ -31,7 +31,11 @@ pub fn load_template(file: cli.File) -> Loaded {
   Loaded { template, paths }
 }
 
-pub fn load_site(file: cli.File) -> Site { sites.parse(read_source(file)) }
+pub fn load_site(file: cli.File) -> Site {
+  claim if succeeds { read_source never failed and sites.parse never failed }
+
+  sites.parse(read_source(file))
+}
 
 // A site is named after its file, so sites/oslo.site is oslo.
 pub fn site_name(file: cli.File) -> Str { file_name(file).trim_suffix(".site") }

@@ -37,6 +37,9 @@ claim before io.write_stdout(printed) {
 claim never uses files except [files.read, io.make_folders, io.save]
 claim never uses Stdout except [io.write_stdout, cli.read, cli.report]
 
+// Every expansion goes through the function that reports its error.
+claim never uses renderer.render except [expand_site]
+
 fn main() -> u8 {
   // A script that checks the exit code never deploys after an error.
   claim if result == 0 { nothing_failed() and inputs.load_template never failed }
