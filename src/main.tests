@@ -97,6 +97,17 @@ test "an output never replaces an input" with scenarios {
   })
 }
 
+test "leaving out the template is a wrong command line" with scenarios {
+  command = each("write -o o", "check", "print")
+  with_tool(() => {
+    write_file("o/oslo.conf", "earlier")
+    report = "fwx: s/lima.site is a site file, but the template has to come first\n"
+    expect run_command("{command} s/lima.site s/oslo.site")
+      == CommandResult { exit_code: 2, stderr: report }
+    expect read_file("o/oslo.conf") == "earlier"
+  })
+}
+
 test "a file that can't be saved doesn't stop the others" with scenarios {
   with_tool(() => {
     write_file("o/oslo.conf/in the way", "")
