@@ -108,6 +108,19 @@ test "leaving out the template is a wrong command line" with scenarios {
   })
 }
 
+const operands: List<Text> = ["", "t/main.fw", "s/oslo.site", "s/lima.site", "s/new.site"]
+
+test "with files left out or in any order, a site only gets its own configuration" with scenarios {
+  files = [each(operands), each(operands), each(operands)].filter(file => file != "").join(" ")
+  with_tool(() => {
+    write_file("s/new.site", "")
+    write_file("o/oslo.conf", oslo_configuration)
+    _ = run_command("write -o o {files}")
+    expect read_file("o/oslo.conf") == oslo_configuration
+    expect read_file("o/new.conf") is none
+  })
+}
+
 test "a file that can't be saved doesn't stop the others" with scenarios {
   with_tool(() => {
     write_file("o/oslo.conf/in the way", "")
