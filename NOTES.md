@@ -19,6 +19,7 @@
 - Every variable in a site file is calculated, so a mistake in one is an error even if no template uses it. A branch that isn't taken isn't calculated, and nor is the right side of an `and` or an `or` that's already decided.
 - A negative number never counts from the end. It's outside the prefix or the list.
 - A prefix's network and broadcast addresses count as inside it, and a prefix is its own subnet 0 at its own length.
+- A main template whose name ends in `.site` is refused, with exit code 2, since that means that the template was left out.
 - `write` saves nothing, and exits with 2, if two sites have the same name (ignoring case), or if an output file is one of the templates or site files. It makes the output folder if that's missing.
 - An output file that's a symbolic link isn't followed or replaced, so that site isn't saved, and `write` exits with 3.
 - Files are UTF-8, and a byte-order mark is dropped. A line keeps its ending, LF or CR LF, and a last line with none gets LF. An include's indentation isn't applied to its lines.

@@ -8,9 +8,16 @@ import ./sites { Site }
 // `paths` has every file that the template was read from.
 pub data Loaded { template: Linked, paths: List<Path> }
 
+// A site file was given in the template's place. It would pass for a template of plain lines.
+pub data Misplaced { site: Text }
+
+const site_suffix = ".site"
+
 // An include names a file by its path from the main template's folder, which it can't leave. So a
 // name means the same file, whichever template includes it.
 pub fn load_template(file: cli.File) -> Loaded {
+  if file.text().ends_with(site_suffix) { fail Misplaced { site: file.text() } }
+
   main_name = file_name(file)
   folder = file.setting().parent_folder()
   var paths: List<Path> = [file.path()]
@@ -38,7 +45,7 @@ pub fn load_site(file: cli.File) -> Site {
 }
 
 // A site is named after its file, so sites/oslo.site is oslo.
-pub fn site_name(file: cli.File) -> Str { file_name(file).trim_suffix(".site") }
+pub fn site_name(file: cli.File) -> Str { file_name(file).trim_suffix(site_suffix) }
 
 fn read_source(file: cli.File) -> Source {
   text = io.read_text(file.path()) catch e { fail Problem { message: e.unquoted(), trace: [] } }

@@ -2,7 +2,7 @@
 import cli
 import io
 import ./includes { Linked }
-import ./inputs { Loaded, load_template, site_name }
+import ./inputs { Loaded, Misplaced, load_template, site_name }
 import ./outputs { Clash }
 import ./problems { Problem }
 import ./renderer
@@ -56,6 +56,10 @@ fn main() -> u8 {
         complain(problem.report())
         complain("no site gets output from a broken template")
         exit_mistake
+      }
+      Misplaced(misplaced) => {
+        complain("{misplaced.site} is a site file, but the template has to come first")
+        exit_usage
       }
       Clash(clash) => {
         complain("{clash.message}, so nothing was saved")
