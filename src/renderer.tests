@@ -31,6 +31,11 @@ test "text comes through as it was written" {
   expect outcome(`  %% 5% {a}} {{ "{{" }} {{{ 80 }}}`) == "  % 5% \{a}} \{\{ \{80}\n"
 }
 
+test "a directive that was pasted with no-break spaces is still obeyed" {
+  expect outcome("\u{a0}\u{a0}% include \"admins\"\ndeny all", parts: [("admins", "allow admins")])
+    == "allow admins\ndeny all\n"
+}
+
 test "a template sees only the variables and fields that it declares" {
   expect outcome(`{{ lan }}`) == "`lan` isn't defined here\n  at main.fw:1: \{\{ lan }}"
   expect outcome("% site wan: prefix")
