@@ -332,6 +332,20 @@ const sample_template = `
 expect outcome(sample_template, sample_site)
   == "é \{1, 10.4.2.0/24}\né \{2, 10.4.2.0/24}\n% 10.4.7.254\n"
 
+// Spaces of every width, and marks that have none, such as the byte-order mark of a joined file.
+const blanks =
+  " \t\u{c}\u{a0}\u{2003}\u{2009}\u{202f}\u{3000}\u{ad}\u{200b}\u{200e}\u{2060}\u{feff}"
+
+test "no indentation changes what a line does, and text keeps its own" {
+  indent = "{each(blanks.char_list())}{each(blanks.char_list())}"
+  expect outcome(indented(sample_template, indent), sample_site)
+    == indented(outcome(sample_template, sample_site), indent)
+}
+
+fn indented(text: Str, indent: Str) -> Text {
+  text.lines().map(line => "{indent}{line}\n").join("")
+}
+
 // Replaces one character, or cuts the text there.
 fn damaged(text: Str, position: u16, replacement: Char?) -> Text {
   var result = ""
