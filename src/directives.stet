@@ -1,5 +1,6 @@
 // Parses one line of a template, which is a directive if it starts with %, and otherwise text.
 import scan { Scanner }
+import unicode
 import ./expressions { Binding, Expression, has_another, max_nesting }
 import ./literals { expect_symbol, name_bytes, parse_name, unexpected }
 import ./values { Field, Type }
@@ -28,11 +29,9 @@ pub type Items = list(Expression) | numbers(first: Expression, last: Expression)
 pub type Piece = plain(Text) | hole(Expression)
 
 pub fn parse(line: Str) -> Line {
-  directive = line.trim_start().strip_prefix("%") else return :text(parse_pieces(line))
-  if directive.starts_with("%") {
-    indent = line[..line.find_or_end('%')]
-    return :text(parse_pieces(indent + directive))
-  }
+  (indent, rest) = unicode.split_prefix_where(line, is_invisible)
+  directive = rest.strip_prefix("%") else return :text(parse_pieces(line))
+  if directive.starts_with("%") { return :text(parse_pieces(indent + directive)) }
 
   var input = literals.scanner(directive)
   if input.skip_to_token() is none { return :comment }
@@ -41,6 +40,9 @@ pub fn parse(line: Str) -> Line {
   if input.skip_to_token() is not none { fail unexpected(edit input, "the end of the line") }
   parsed
 }
+
+// Pasted text may be indented with no-break spaces, or with marks that have no width.
+fn is_invisible(char: Char) -> Bool { char.is_space() or unicode.is_default_ignorable(char) }
 
 fn parse_directive(edit input: Scanner) -> Line {
   start = input
