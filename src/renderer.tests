@@ -36,6 +36,11 @@ test "a directive that was pasted with no-break spaces is still obeyed" {
     == "allow admins\ndeny all\n"
 }
 
+test "a line that ends in CR alone is refused" {
+  expect outcome("first\n% # Admins\rallow admins\ndeny all")
+    .starts_with("a line has to end in LF or CR LF, and not in CR alone\n  at main.fw:2:")
+}
+
 test "a template sees only the variables and fields that it declares" {
   expect outcome(`{{ lan }}`) == "`lan` isn't defined here\n  at main.fw:1: \{\{ lan }}"
   expect outcome("% site wan: prefix")
