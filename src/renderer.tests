@@ -351,6 +351,25 @@ fn indented(text: Str, indent: Str) -> Text {
   text.lines().map(line => "{indent}{line}\n").join("")
 }
 
+test "however a line ends, the next one is never silently lost" {
+  ending = each("\n", "\r\n", "\r\r\n", "\r")
+  line = each(0..sample_template.lines().size)
+  text = each(
+    outcome(commented(sample_template, line, "% # note{ending}"), sample_site),
+    outcome(sample_template, commented(sample_site.replace("}, ", "},\n"), line, "# note{ending}")),
+  )
+
+  expect text == outcome(sample_template, sample_site)
+    or (ending == "\r" and text.starts_with("a line has to end in LF or CR LF"))
+}
+
+// Puts the comment before one of the lines, or after the last.
+fn commented(text: Str, position: Int, comment: Str) -> Text {
+  var lines = text.lines().map(line => "{line}\n")
+  lines.insert(min(position, lines.size), comment)
+  lines.join("")
+}
+
 // Replaces one character, or cuts the text there.
 fn damaged(text: Str, position: u16, replacement: Char?) -> Text {
   var result = ""
