@@ -22,7 +22,7 @@
 - A main template whose name ends in `.site` is refused, with exit code 2, since that means that the template was left out.
 - `write` saves nothing, and exits with 2, if two sites have the same name (ignoring case), or if an output file is one of the templates or site files. It makes the output folder if that's missing.
 - An output file that's a symbolic link isn't followed or replaced, so that site isn't saved, and `write` exits with 3.
-- Files are UTF-8, and a byte-order mark is dropped. A line keeps its ending, LF or CR LF, and a last line with none gets LF. An include's indentation isn't applied to its lines.
+- Files are UTF-8, and a byte-order mark is dropped. A line keeps its ending, LF or CR LF, and a last line with none gets LF. A CR with more text after it on the same line is refused. An include's indentation isn't applied to its lines.
 - Before a `%`, any blank or invisible character counts as indentation, such as a no-break space.
 - An address with a leading zero, such as 10.04.0.1, is refused, since some tools read that as octal.
 - Numbers have 64 bits, and overflow is an error.

@@ -23,6 +23,15 @@ pub fn Source.new(path: Str, text: Str) -> Source {
   Source { path, text: text.trim_prefix("\u{feff}") }
 }
 
+// An editor may show what follows a lone CR as a new line, which a comment would then swallow.
+pub fn Source.check_line_ends(self) {
+  for index, line in @text.lines() {
+    if line.trim_end().has('\r') {
+      fail @problem(index + 1, "a line has to end in LF or CR LF, and not in CR alone")
+    }
+  }
+}
+
 // `line` is counted from 1.
 pub fn Source.step(self, relation: Relation, line: Int, take variables: List<Text> = []) -> Step {
   whole = (@text.split('\n').get(line - 1) else panic("the line is in this source")).trim()

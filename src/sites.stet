@@ -21,6 +21,7 @@ pub fn parse(take source: Source) -> Site {
     }
   }
 
+  source.check_line_ends()
   var input = literals.scanner(source.text.trim_end())
   var variables = Scope()
   var lines = Map<Text, Int>()

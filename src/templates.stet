@@ -34,6 +34,7 @@ pub data Branch { line: Int, condition: Expression?, body: List<Statement> }
 type Parser { template: Template, rest: Str, line: Int = 0 }
 
 pub fn parse(source: Source) -> Template {
+  source.check_line_ends()
   var parser = Parser { template: Template { source }, rest: source.text }
   (body, closer) = parser.parse_block(is_nested: false) catch TooDeep(_) {
     fail source.problem(parser.line, expressions.too_deep)
