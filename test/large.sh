@@ -18,6 +18,14 @@ for n in $(seq 250); do echo "lan = 10.0.$n.0/24" > "sites/$n.site"; done
 "$PROGRAM" write main.fw sites/*.site --out configs
 for n in $(seq 250); do test "$(grep -c "^allow 10\.0\.$n\." "configs/$n.conf")" -eq 256; done
 
+# An include for each of 30,000 hosts, which declares the whole list of them.
+declaration='% site hosts: [{name: text, ports: [number]}]'
+printf '%s\n' "$declaration" '% for n, host in hosts' '% include "rule.fw" with n = n' '% end' > rules.fw
+printf '%s\n' "$declaration" '% param n: number' '{{ hosts[n].name }} of {{ hosts.size }}' > rule.fw
+{ echo 'hosts = ['; seq -f '{name = "h%g", ports = [80, 443]},' 30000; echo ']'; } > hosts.site
+timeout 30 "$PROGRAM" print rules.fw hosts.site > out
+test "$(tail -n 1 out)" = 'h30000 of 30000'
+
 # The deepest includes, around the deepest expression, still fit on the stack.
 for n in $(seq 999); do echo "% include \"$((n + 1)).fw\"" > "$n.fw"; done
 echo "{{ $(printf '[%.0s' $(seq 990))10.0.0.0/30.address(4)$(printf ']%.0s' $(seq 990)) }}" > 1000.fw
