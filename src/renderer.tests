@@ -190,6 +190,50 @@ test "an address keeps its parent through lists, records and includes" {
     .starts_with("10.4.0.255 + 1 is outside 10.4.0.0/24")
 }
 
+// Ways to declare a site's long list, each with an expression for one host's id.
+table LongList | declaration: Str                  | id: Str {
+  numbers      | "ids: [number]"                   | "ids[n]"
+  records      | `hosts: [{id: number, up: bool}]` | "hosts[n].id"
+  fewer_fields | `hosts: [{id: number}]`           | "hosts[n].id"
+  in_record    | `zone: {hosts: [{id: number}]}`   | "zone.hosts[n].id"
+}
+
+// Work that grows with the square of the list runs far past the time that a test is allowed.
+test "including a template again costs nothing for the size of the site's lists" {
+  case = each(LongList.all)
+  ids = List.filled_by(20_000, n => "{n}")
+  hosts = ids.map(id => "\{id = {id}, up = true}").join(", ")
+  site = "ids = [{ids.join(", ")}]\nhosts = [{hosts}]\nzone = \{hosts = hosts}"
+  parts: List<(Text, Text)> = [
+    ("outer", "% site hosts: [\{up: bool}]\n% param n: number\n% include \"inner\" with n = n"),
+    ("inner", "% site {case.declaration}\n% param n: number\n\{\{ {case.id} }}"),
+  ]
+
+  template = "% site ids: [number]\n% for n in ids\n% include \"outer\" with n = n\n% end"
+  expect outcome(template, site, parts) == "{ids.join("\n")}\n"
+}
+
+test "each template gets a site's variable as it declares it, and only if it's reached" {
+  parts: List<(Text, Text)> = [
+    ("id", "% site v: \{id: number}\n\{\{ v.id }}"),
+    ("ip", "% site v: \{ip: address}\n\{\{ v.ip }}"),
+    ("wrong", `% site v: {ip: prefix}`),
+  ]
+
+  template = `
+    % include "id"
+    % include "ip"
+    % include "id"
+    % if ?
+    %   include "wrong"
+    % end
+    `
+
+  site = `v = {id = 7, ip = 10.4.0.1}`
+  expect outcome(template.replace("?", "false"), site, parts) == "7\n10.4.0.1\n7\n"
+  expect outcome(template.replace("?", "true"), site, parts).starts_with("v.ip must be a prefix")
+}
+
 // Every place in a template that calculates. A ? stands for a number from 0 to 3.
 table Place       | lines: Str {
   hole            | `{{ 1 }} {{ ? }}`
