@@ -3,6 +3,7 @@
 import ./expressions
 import ./problems { Problem, Source }
 import ./templates { Include, Template }
+import ./values { Field }
 
 // A template, under the name that includes call it.
 pub type Linked {
@@ -19,6 +20,23 @@ pub type Linked {
 
 spec fn leads_to(included: [Frozen<Linked>], name: Text) -> Bool {
   any linked in included { linked.name == name or leads_to(linked.included, name) }
+}
+
+// Returns each `% site` declaration of this template, and of all that it leads to.
+pub fn Linked.site_fields(self) -> Set<Field> {
+  var fields = Set<Field>(), visited = Set<Text>()
+  @collect_site_fields(edit fields, edit visited)
+  fields
+}
+
+fn Linked.collect_site_fields(self, edit fields: Set<Field>, edit visited: Set<Text>) {
+  if not visited.add(@name) { return }
+
+  for input in @template.inputs {
+    if input.origin is :site { fields.add(input.field()) }
+  }
+
+  for linked in @included { linked.collect_site_fields(edit fields, edit visited) }
 }
 
 // The reason that a template's file couldn't be read.

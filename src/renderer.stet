@@ -1,4 +1,5 @@
 // Expands a template for one site.
+import ./checked { CheckedSite }
 import ./directives { Loop, Piece }
 import ./evaluator { Miscalculation, Scope, evaluate, evaluate_as }
 import ./expansion { Context }
@@ -24,7 +25,8 @@ pub fn render(main: Linked, site: Site) -> Text uses nothing {
   }
 
   var output = ""
-  expand(main, site, [], edit output) catch TooDeep(_) { panic("no block is open yet") }
+  checked = CheckedSite(site, main)
+  expand(main, checked, [], edit output) catch TooDeep(_) { panic("no block is open yet") }
   output
 }
 
@@ -46,9 +48,9 @@ spec fn is_untroubled() -> Bool {
   Source.problem never called and Frame.include never failed Problem(_)
 }
 
-fn expand(linked: Linked, site: Site, arguments: [(Text, Value)], edit output: Text) {
+fn expand(linked: Linked, checked: CheckedSite, arguments: [(Text, Value)], edit output: Text) {
   claim if succeeds {
-    adds(old output, output, expansion.of(linked, site, arguments))
+    adds(old output, output, expansion.of(linked, checked.site, arguments))
   }
 
   claim if fails Problem(problem) {
@@ -57,9 +59,15 @@ fn expand(linked: Linked, site: Site, arguments: [(Text, Value)], edit output: T
     is_untroubled()
   }
 
-  var frame = Frame { template: linked.template, included: linked.included, site, scope: Scope() }
+  var frame = Frame {
+    template: linked.template,
+    included: linked.included,
+    checked,
+    scope: Scope(),
+  }
+
   for at, input in linked.template.inputs {
-    invariant frame.sees(expansion.of_inputs(linked.template.inputs[..at], site, arguments))
+    invariant frame.sees(expansion.of_inputs(linked.template.inputs[..at], checked.site, arguments))
 
     frame.define(input.line, input.name, frame.receive(input, arguments))
   }
@@ -73,10 +81,20 @@ spec fn adds(before: Str, after: Str, wanted: [u8]?) -> Bool {
 }
 
 // A template that's being expanded, and the variables that it can see.
-type Frame { template: read Template, included: [Frozen<Linked>], site: read Site, scope: Scope }
+type Frame {
+  template: read Template,
+  included: [Frozen<Linked>],
+  checked: read CheckedSite,
+  scope: Scope,
+}
 
 spec fn Frame.context(self) -> Context {
-  Context { includes: @template.includes, included: @included, site: @site, scope: @variables() }
+  Context {
+    includes: @template.includes,
+    included: @included,
+    site: @checked.site,
+    scope: @variables(),
+  }
 }
 
 spec fn Frame.variables(self) -> [meaning.Variable] { @scope.entry_list() }
@@ -93,22 +111,29 @@ spec fn Frame.still_has(self, outer: [meaning.Variable]) -> Bool {
 // Returns a declared variable's value, checked against its type.
 fn Frame.receive(self, input: Input, arguments: [(Text, Value)]) -> Value {
   claim if succeeds {
-    expansion.of_input(input, @site, arguments) is some(wanted) and identical(result, wanted)
+    expansion.of_input(input, @checked.site, arguments) is some(wanted)
+      and identical(result, wanted)
   }
+
+  if input.origin is :site and @checked.get(input.field()) is some(passed) { return passed }
 
   value = match input.origin {
     :param => {
       given = arguments.first_where(argument => argument.0 == input.name)
       (given else panic("linking checked the include's arguments")).1
     }
-    :site => @site.get(input.name)
-      else fail @template.source.problem(input.line, "{@site.path()} doesn't define `{input.name}`")
+    :site => @checked.site.get(input.name) else fail @template.source.problem(
+      input.line,
+      "{@checked.site.path()} doesn't define `{input.name}`",
+    )
   }
 
   values.conform(value, input.type, input.name) catch Mistake(mistake) {
     problem = @template.source.problem(input.line, mistake.message)
     if input.origin is :param { fail problem }
-    fail problem.with_step(@site.definition(input.name) else panic("the site has this variable"))
+    fail problem.with_step(
+      @checked.site.definition(input.name) else panic("the site has this variable")
+    )
   }
 }
 
@@ -184,7 +209,7 @@ fn Frame.include(self, include: Include, linked: Linked, edit output: Text) {
 
   claim if succeeds {
     meaning.of_bindings(include.arguments, @variables()) is some(given)
-      and adds(old output, output, expansion.of(linked, @site, given))
+      and adds(old output, output, expansion.of(linked, @checked.site, given))
   }
 
   claim if fails Problem(problem) {
@@ -194,7 +219,7 @@ fn Frame.include(self, include: Include, linked: Linked, edit output: Text) {
   }
 
   arguments = include.arguments.map(given => (given.name, evaluate(given.value, @scope)))
-  expand(linked, @site, arguments, edit output) catch Problem(problem) {
+  expand(linked, @checked, arguments, edit output) catch Problem(problem) {
     variables = arguments.map(((name, value)) => value.assigned_to(name))
     fail problem.with_step(@template.source.step(:included_from, include.line, variables))
   }

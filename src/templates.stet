@@ -3,7 +3,7 @@ import scan
 import ./directives { Closer, Loop, Origin, Piece }
 import ./expressions { Binding, Expression }
 import ./problems { Problem, Source }
-import ./values { Type }
+import ./values { Field, Type }
 
 pub data Template {
   source: Source,
@@ -14,6 +14,8 @@ pub data Template {
 
 // A variable that the template declares. It can see no others from outside.
 pub data Input { line: Int, origin: Origin, name: Text, type: Type }
+
+pub fn Input.field(self) -> Field { Field { name: @name, type: @type } }
 
 pub data Include { line: Int, name: Text, arguments: List<Binding> }
 
