@@ -44,6 +44,15 @@ fn main() -> u8 {
   // A script that checks the exit code never deploys after an error.
   claim if result == 0 { nothing_failed() and inputs.load_template never failed }
 
+  // Nor after a site that it named was skipped.
+  claim after cli.read<Command> returned :write(_, named, _) {
+    result != 0 or every site in named { write_site(site: site) called }
+  }
+
+  claim after cli.read<Command> returned :check(_, named) {
+    result != 0 or every site in named { expand_site(site: site) called }
+  }
+
   command = cli.read<Command>("fwx") catch e { return cli.report(e) }
   match command {
     :print(template, site) => print_site(load_template(template).template, site)
