@@ -4,6 +4,10 @@
 - **Is the "third" subnet number 2 or number 3?** Subnets and addresses are numbered from 0, as in Terraform and Ansible. So in 10.4.0.0/16, the third /24 is `subnet(24, 2)`, which is 10.4.2.0/24, and `address(10)` is 10.4.0.10.
 - **Should a site with an error lose the file from an earlier run?** It keeps it, since that's a whole configuration and may be the only copy. The report says that the file is out of date.
 - **What is the parent prefix of an address that's simply written down,** such as 10.4.0.1? It has none, so adding to it is refused until the template says which prefix it's in.
+- **Should an address in a prefix's place be refused in a branch that no site takes?** It's only refused once a site reaches it, so `check` can pass a template that a new site will fail on. The alternative is to check every line's types before expanding.
+- **Should an empty configuration be an error?** It's saved like any other, so an emptied template replaces each site's file with an empty one, and `write` exits with 0.
+- **Should a site have a limit on its time or size?** It has none, so a loop over every address of 0.0.0.0/0 runs until memory is gone, and the sites after it aren't saved.
+- **Should a site file's name have to end in `.site`?** It needn't, but that's the only way that one is told from a template. With other names, leaving out the template makes the first site file the template.
 
 ## Rules that must always hold
 1. A subnet or an address that I calculate is the one that I asked for, and lies inside its parent prefix. If it wouldn't, I get an error, and never a value that has wrapped around or spilled next door.
@@ -17,6 +21,8 @@
 ## Other rules
 - A site stops at its first error, so each run reports one for each site. A site file that can't be read is that site's error.
 - Every variable in a site file is calculated, so a mistake in one is an error even if no template uses it. A branch that isn't taken isn't calculated, and nor is the right side of an `and` or an `or` that's already decided.
+- `for n in 4 to 1` has no turns, and doesn't count down.
+- A report shows the first 8 items of a list, and 3 levels of lists and records. It shows text as it is, even a password.
 - A negative number never counts from the end. It's outside the prefix or the list.
 - A prefix's network and broadcast addresses count as inside it, and a prefix is its own subnet 0 at its own length.
 - A main template whose name ends in `.site` is refused, with exit code 2, since that means that the template was left out.
