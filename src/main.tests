@@ -74,6 +74,52 @@ test "a site with an error keeps its earlier file, with a warning" with scenario
   })
 }
 
+fn empty_report(site: Str) -> Text {
+  "fwx: site {site}: the configuration from t/main.fw is empty\n"
+}
+
+test "an emptied template is each site's error" with scenarios {
+  with_tool(() => {
+    write_file("t/main.fw", "")
+    write_file("o/oslo.conf", "earlier")
+    expect run_command("print t/main.fw s/oslo.site")
+      == CommandResult { exit_code: 1, stderr: empty_report("oslo") }
+
+    reports = empty_report("lima") + empty_report("oslo")
+    warning = "fwx: site oslo: o/oslo.conf wasn't updated, and may be out of date\n"
+    expect run_command("check t/main.fw s/lima.site s/oslo.site")
+      == CommandResult { exit_code: 1, stderr: "{reports}fwx: 2 of 2 sites failed\n" }
+    expect run_command("write t/main.fw s/lima.site s/oslo.site -o o")
+      == CommandResult { exit_code: 1, stderr: "{reports}{warning}fwx: 2 of 2 sites failed\n" }
+    expect read_file("o/oslo.conf") == "earlier"
+    expect read_file("o/lima.conf") is none
+  })
+}
+
+test "a site with only a blank line keeps its file, and the others get theirs" with scenarios {
+  with_tool(() => {
+    write_file(
+      "t/main.fw",
+      `
+        % site hostname: text
+        % site live: bool
+        % if live
+        hostname {{ hostname }}
+        % end
+        {{ "" }}
+        `,
+    )
+    write_file("s/lima.site", "hostname = \"fw-lima\"\nlive = false\n")
+    write_file("s/oslo.site", "hostname = \"fw-oslo\"\nlive = true\n")
+    write_file("o/lima.conf", "hostname fw-lima\n")
+    outcome = run_command("write t/main.fw s/lima.site s/oslo.site --out o")
+    expect outcome.exit_code == 1 and outcome.stdout == ""
+    expect outcome.stderr.starts_with(empty_report("lima"))
+    expect read_file("o/lima.conf") == "hostname fw-lima\n"
+    expect read_file("o/oslo.conf") == "hostname fw-oslo\n\n"
+  })
+}
+
 test "two sites can't share an output file" with scenarios {
   name = each("oslo", "Oslo")
   with_tool(() => {
