@@ -165,6 +165,11 @@ pub spec fn Context.turn(self, header: Loop, body: [Statement], count: Int, item
 
 spec fn fits(number: Int) -> Bool { Int.min_value() <= number <= Int.max_value() }
 
+// Whether the text is empty, or has only spaces, tabs and line endings.
+pub spec fn is_blank(text: [u8]) -> Bool {
+  every byte in text { byte is ' ' | '\t' | '\r' | '\n' }
+}
+
 // The rest only shows that the definitions above come to an end.
 spec fn file_count(included: [Frozen<Linked>]) -> Int {
   claim result >= 0

@@ -1,6 +1,7 @@
 // The fwx command, which gives out each site's configuration, or else reports its error.
 import cli
 import io
+import ./expansion
 import ./includes { Linked }
 import ./inputs { Loaded, Misplaced, load_template, site_name }
 import ./outputs { Clash }
@@ -33,6 +34,10 @@ claim before io.save(_, saved, _) { last renderer.render returned text and saved
 claim before io.write_stdout(printed) {
   last renderer.render returned text and printed == text.bytes
 }
+
+// And it's never blank.
+claim before io.save(_, saved, _) { not expansion.is_blank(saved) }
+claim before io.write_stdout(printed) { not expansion.is_blank(printed) }
 
 claim never uses files except [files.read, io.make_folders, io.save]
 claim never uses Stdout except [io.write_stdout, cli.read, cli.report]
