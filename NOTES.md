@@ -5,7 +5,6 @@
 - **Should a site with an error lose the file from an earlier run?** It keeps it, since that's a whole configuration and may be the only copy. The report says that the file is out of date.
 - **What is the parent prefix of an address that's simply written down,** such as 10.4.0.1? It has none, so adding to it is refused until the template says which prefix it's in.
 - **Should an address in a prefix's place be refused in a branch that no site takes?** It's only refused once a site reaches it, so `check` can pass a template that a new site will fail on. The alternative is to check every line's types before expanding.
-- **Should an empty configuration be an error?** It's saved like any other, so an emptied template replaces each site's file with an empty one, and `write` exits with 0.
 - **Should a site have a limit on its time or size?** It has none, so a loop over every address of 0.0.0.0/0 runs until memory is gone, and the sites after it aren't saved.
 - **Should a site file's name have to end in `.site`?** It needn't, but that's the only way that one is told from a template. With other names, leaving out the template makes the first site file the template.
 
@@ -17,10 +16,12 @@
 5. An address is never accepted where a prefix belongs.
 6. An include that leads back to itself is refused.
 7. A site's configuration depends only on the templates and its own site file. It never gets another site's values or another site's file.
+8. A blank configuration is never printed or saved, and never replaces a site's file.
 
 ## Other rules
 - A site stops at its first error, so each run reports one for each site. A site file that can't be read is that site's error.
 - Every variable in a site file is calculated, so a mistake in one is an error even if no template uses it. A branch that isn't taken isn't calculated, and nor is the right side of an `and` or an `or` that's already decided.
+- Only spaces, tabs, CR and LF count as blank in a configuration. One that has anything else, even a no-break space, is given out.
 - `for n in 4 to 1` has no turns, and doesn't count down.
 - A report shows the first 8 items of a list, and 3 levels of lists and records. It shows text as it is, even a password.
 - A negative number never counts from the end. It's outside the prefix or the list.

@@ -12,14 +12,21 @@ import ./templates { Branch, Include, Input, Statement, Template }
 import ./trail
 import ./values { Mistake, Value }
 
+const blank_bytes = ascii_set(" \t\r\n")
+
 // Returns the whole configuration, or fails with a Problem and gives none of it.
 pub fn render(main: Linked, site: Site) -> Text uses nothing {
   // So there's no text if there's an error on any line that's reached, in any include.
   claim if succeeds { expansion.of(main, site, []) == result.bytes }
+  claim if succeeds { not expansion.is_blank(result.bytes) }
 
-  // An error is never dropped or replaced, and its trace has every include that led there.
+  // An error is never dropped or replaced, and its trace has every include that led there. The
+  // only one that's on no line is a blank configuration.
   claim if fails Problem(problem) {
     is_traced(problem, main.template, main.included)
+      or (is_untroubled()
+        and expansion.of(main, site, []) is some(text)
+        and expansion.is_blank(text))
   } else {
     is_untroubled()
   }
@@ -27,6 +34,13 @@ pub fn render(main: Linked, site: Site) -> Text uses nothing {
   var output = ""
   checked = CheckedSite(site, main)
   expand(main, checked, [], edit output) catch TooDeep(_) { panic("no block is open yet") }
+  if output.bytes.all(byte => blank_bytes.has(byte)) {
+    fail Problem {
+      message: "the configuration from {main.template.source.path} is empty",
+      trace: [],
+    }
+  }
+
   output
 }
 

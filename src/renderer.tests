@@ -26,9 +26,37 @@ test "holes are filled, and directives leave no line behind" {
 }
 
 test "text comes through as it was written" {
-  expect outcome("") == ""
   expect outcome("é\t \r\n% let a = 1\r\nlast") == "é\t \r\nlast\n"
   expect outcome(`  %% 5% {a}} {{ "{{" }} {{{ 80 }}}`) == "  % 5% \{a}} \{\{ \{80}\n"
+}
+
+const empty_report = "the configuration from main.fw is empty"
+
+test "a configuration of only spaces, tabs and line endings is refused" {
+  blank = each(
+    "",
+    " ",
+    "\t",
+    "\n",
+    "\r\n",
+    " \t\r\n\n\t ",
+    "% # note",
+    `{{ " " }}`,
+    "% if false\nx\n% end",
+  )
+  expect outcome(blank) == empty_report
+  expect outcome(`% include "a"`, parts: [("a", blank)]) == empty_report
+}
+
+test "any other character is enough, wherever it is" {
+  (before, after) = each(("", "\n"), (" \n\t", "\n"), ("", "\r\n \n"))
+  text = "{before}{each("!", "\u{c}", "\u{a0}", "\u{200b}")}{after}"
+  expect outcome(text) == text
+}
+
+test "an included template may expand to nothing" {
+  template = "% site lan: prefix\n% include \"extra.fw\"\nroute \{\{ lan }}\n"
+  expect outcome(template, parts: [("extra.fw", "")]) == "route 10.4.0.0/16\n"
 }
 
 test "a directive that was pasted with no-break spaces is still obeyed" {
@@ -71,11 +99,17 @@ test "each declared type accepts its own values, and no others" {
   wanted = each(Sample.all)
   given = each(Sample.all)
   text = each(
-    outcome("% site v: {wanted.type}", "v = {given.value}"),
-    outcome("% include \"a\" with v = {given.value}", parts: [("a", "% param v: {wanted.type}")]),
+    outcome("% site v: {wanted.type}\nok", "v = {given.value}"),
+    outcome("% include \"a\" with v = {given.value}", parts: [
+      ("a", "% param v: {wanted.type}\nok"),
+    ]),
   )
 
-  expect if wanted == given { text == "" } else { text.starts_with("v must be {wanted.noun}, but") }
+  expect if wanted == given {
+    text == "ok\n"
+  } else {
+    text.starts_with("v must be {wanted.noun}, but")
+  }
 }
 
 test "a calculation is checked even if nothing uses it" {
@@ -155,7 +189,7 @@ test "a mistake in a loop says which turn it was" {
 
 test "a template can state a rule of its own" {
   rule = `% assert lan.length <= 16, "the LAN is too small"`
-  expect outcome("% site lan: prefix\n{rule}") == ""
+  expect outcome("% site lan: prefix\n{rule}\nok") == "ok\n"
   expect outcome("% site lan: prefix\n{rule}", "lan = 10.4.0.0/17")
     == "the LAN is too small\n  at main.fw:2: {rule}\n      lan = 10.4.0.0/17"
 }
@@ -454,5 +488,5 @@ test "no cut or stray symbol crashes it, wherever it is" {
 }
 
 fn is_whole_or_traced(text: Str) -> Bool {
-  text.is_empty() or text.ends_with("\n") or text.contains("\n  at ")
+  text == empty_report or text.ends_with("\n") or text.contains("\n  at ")
 }
