@@ -154,6 +154,20 @@ test "leaving out the template is a wrong command line" with scenarios {
   })
 }
 
+fn misnamed_report(file: Str) -> Text {
+  "fwx: {file} isn't a site file, since its name doesn't end in .site\n"
+}
+
+test "a site file of another name can't pass for the template" with scenarios {
+  with_tool(() => {
+    write_file("a.vars", "lan = 10.4.0.0/16\n")
+    write_file("b.vars", "lan = 10.5.0.0/16\n")
+    expect run_command("write a.vars b.vars --out out")
+      == CommandResult { exit_code: 2, stderr: misnamed_report("b.vars") }
+    expect read_file("out/b.vars.conf") is none
+  })
+}
+
 const operands: List<Text> = ["", "t/main.fw", "s/oslo.site", "s/lima.site", "s/new.site"]
 
 test "with files left out or in any order, a site only gets its own configuration" with scenarios {
