@@ -58,6 +58,13 @@ fn main() -> u8 {
     result != 0 or every site in named { expand_site(site: site) called }
   }
 
+  // `write` and `check` only take site files that would be refused in the template's place.
+  claim after cli.read<Command> returned :write(_, named, _) {
+    takes_only_site_files(named, result)
+  }
+
+  claim after cli.read<Command> returned :check(_, named) { takes_only_site_files(named, result) }
+
   command = cli.read<Command>("fwx") catch e { return cli.report(e) }
   match command {
     :print(template, site) => print_site(load_template(template).template, site)
@@ -88,6 +95,11 @@ spec fn nothing_failed() -> Bool {
     and renderer.render never failed
     and io.save never failed
     and io.write_stdout never failed
+}
+
+spec fn takes_only_site_files(named: [cli.File], exit_code: u8) -> Bool {
+  (every site in named { site.text().ends_with(".site") })
+    or (exit_code == 2 and io.read_text never called and io.make_folders never called)
 }
 
 fn print_site(template: Linked, site: cli.File) -> u8 {
