@@ -6,7 +6,6 @@
 - **What is the parent prefix of an address that's simply written down,** such as 10.4.0.1? It has none, so adding to it is refused until the template says which prefix it's in.
 - **Should an address in a prefix's place be refused in a branch that no site takes?** It's only refused once a site reaches it, so `check` can pass a template that a new site will fail on. The alternative is to check every line's types before expanding.
 - **Should a site have a limit on its time or size?** It has none, so a loop over every address of 0.0.0.0/0 runs until memory is gone, and the sites after it aren't saved.
-- **Should a site file's name have to end in `.site`?** It needn't, but that's the only way that one is told from a template. With other names, leaving out the template makes the first site file the template.
 
 ## Rules that must always hold
 1. A subnet or an address that I calculate is the one that I asked for, and lies inside its parent prefix. If it wouldn't, I get an error, and never a value that has wrapped around or spilled next door.
@@ -26,7 +25,7 @@
 - A report shows the first 8 items of a list, and 3 levels of lists and records. It shows text as it is, even a password.
 - A negative number never counts from the end. It's outside the prefix or the list.
 - A prefix's network and broadcast addresses count as inside it, and a prefix is its own subnet 0 at its own length.
-- A main template whose name ends in `.site` is refused, with exit code 2, since that means that the template was left out.
+- A main template whose name ends in `.site` is refused, with exit code 2, since that means that the template was left out. Any other name is taken for a template. If a site file is misnamed too, that's the one that's reported.
 - `write` saves nothing, and exits with 2, if two sites have the same name (ignoring case), or if an output file is one of the templates or site files. It makes the output folder if that's missing.
 - An output file that's a symbolic link isn't followed or replaced, so that site isn't saved, and `write` exits with 3.
 - Files are UTF-8, and a byte-order mark is dropped. A line keeps its ending, LF or CR LF, and a last line with none gets LF. A CR with more text after it on the same line is refused. An include's indentation isn't applied to its lines.

@@ -11,7 +11,16 @@ pub data Loaded { template: Linked, paths: List<Path> }
 // A site file was given in the template's place. It would pass for a template of plain lines.
 pub data Misplaced { site: Text }
 
+// A file was given as a site, but nothing would have told it from a template.
+pub data Misnamed { file: Text }
+
 const site_suffix = ".site"
+
+pub fn check_site_suffixes(files: [cli.File]) {
+  for file in files {
+    if not file.text().ends_with(site_suffix) { fail Misnamed { file: file.text() } }
+  }
+}
 
 // An include names a file by its path from the main template's folder, which it can't leave. So a
 // name means the same file, whichever template includes it.

@@ -3,7 +3,7 @@ import cli
 import io
 import ./expansion
 import ./includes { Linked }
-import ./inputs { Loaded, Misplaced, load_template, site_name }
+import ./inputs { Loaded, Misnamed, Misplaced, load_template, site_name }
 import ./outputs { Clash }
 import ./problems { Problem }
 import ./renderer
@@ -68,9 +68,14 @@ fn main() -> u8 {
   command = cli.read<Command>("fwx") catch e { return cli.report(e) }
   match command {
     :print(template, site) => print_site(load_template(template).template, site)
-    :write(template, sites, options) =>
+    :write(template, sites, options) => {
+      inputs.check_site_suffixes(sites)
       write_sites(load_template(template), sites, options.out.path())
-    :check(template, sites) => check_sites(load_template(template).template, sites)
+    }
+    :check(template, sites) => {
+      inputs.check_site_suffixes(sites)
+      check_sites(load_template(template).template, sites)
+    }
   } catch e {
     match e {
       Problem(problem) => {
@@ -80,6 +85,10 @@ fn main() -> u8 {
       }
       Misplaced(misplaced) => {
         complain("{misplaced.site} is a site file, but the template has to come first")
+        exit_usage
+      }
+      Misnamed(misnamed) => {
+        complain("{misnamed.file} isn't a site file, since its name doesn't end in .site")
         exit_usage
       }
       Clash(clash) => {

@@ -132,8 +132,7 @@ test "two sites can't share an output file" with scenarios {
 }
 
 test "an output never replaces an input" with scenarios {
-  files =
-    each("t/oslo.conf s/oslo.site", "t/top.fw s/oslo.site", "t/main.fw s/oslo.site t/oslo.conf")
+  files = each("t/oslo.conf s/oslo.site", "t/top.fw s/oslo.site")
   with_tool(() => {
     write_file("t/top.fw", `% include "oslo.conf"`)
     write_file("t/oslo.conf", "# mine")
@@ -165,6 +164,26 @@ test "a site file of another name can't pass for the template" with scenarios {
     expect run_command("write a.vars b.vars --out out")
       == CommandResult { exit_code: 2, stderr: misnamed_report("b.vars") }
     expect read_file("out/b.vars.conf") is none
+  })
+}
+
+test "write and check name the first misnamed site, before they read anything" with scenarios {
+  command = each("write -o o", "check")
+  template = each("t/main.fw", "t/gone.fw", "s/lima.site")
+  name = each("b", "b.SITE", "b.Site", "b.site.bak", "bsite", "b.site/c")
+  sites = each("{name} c.vars s/oslo.site", "s/oslo.site s/gone.site {name}")
+  with_tool(() => {
+    write_file(name, "lan = 10.6.0.0/16")
+    expect run_command("{command} {template} {sites}")
+      == CommandResult { exit_code: 2, stderr: misnamed_report(name) }
+    expect not scenarios.main_host().edit_disk(disk => disk.is_folder("o"))
+  })
+}
+
+test "print takes a site file of any name" with scenarios {
+  with_tool(() => {
+    write_file("oslo.vars", "lan = 10.4.0.0/16")
+    expect run_command("print t/main.fw oslo.vars") == CommandResult { stdout: oslo_configuration }
   })
 }
 

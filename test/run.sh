@@ -54,5 +54,21 @@ expect_exit 0 "$PROGRAM" write main.fw lima.site oslo.site --out hard
 echo 'allow 10.5.2.0/24' | diff - hard/lima.conf
 echo 'allow 10.4.2.0/24' | diff - hard/oslo.conf
 
+# A site file can only be an output file too through a link, and then it isn't replaced.
+mkdir kept
+cp lima.site kept/oslo.conf
+ln -s kept/oslo.conf alias.site
+expect_exit 2 "$PROGRAM" write main.fw oslo.site alias.site --out kept
+expect_text err 'kept/oslo.conf is a template or a site file, so nothing was saved'
+diff lima.site kept/oslo.conf
+
+# Only print takes a site file of another name, such as a pipe.
+cat oslo.site | expect_exit 0 "$PROGRAM" print main.fw /dev/stdin
+echo 'allow 10.4.2.0/24' | diff - out
+
+cat oslo.site | expect_exit 2 "$PROGRAM" write main.fw /dev/stdin --out unmade
+expect_text err "/dev/stdin isn't a site file"
+test ! -e unmade
+
 expect_exit 0 "$PROGRAM" --help
 expect_text out usage
