@@ -16,16 +16,23 @@ pub spec data Context {
   scope: List<Variable>,
 }
 
-// What some statements have written, and the variables that are in scope after them.
-pub spec data Progress { text: List<u8>, scope: List<Variable> }
+// What some lines have written, and how many turns all of their loops took.
+pub spec data Output { text: List<u8> = [], turns: Int = 0 }
+
+spec fn Output.followed_by(self, next: Output) -> Output {
+  Output { text: @text + next.text, turns: @turns + next.turns }
+}
+
+// The output of some statements, and the variables that are in scope after them.
+pub spec data Progress { output: Output, scope: List<Variable> }
 
 // A template starts with its own inputs in scope, and nothing else.
-pub spec fn of(linked: Linked, site: Site, arguments: [(Text, Value)]) -> [u8]? {
+pub spec fn of(linked: Linked, site: Site, arguments: [(Text, Value)]) -> Output? {
   decreases (file_count(linked.included), weight(linked.template.body), 1, 0)
 
   scope = try of_inputs(linked.template.inputs, site, arguments)
   context = Context { includes: linked.template.includes, included: linked.included, site, scope }
-  (try context.block(linked.template.body)).text
+  (try context.block(linked.template.body)).output
 }
 
 // Every declared variable has to be given, and to pass its type check.
@@ -54,10 +61,10 @@ pub spec fn defined(scope: [Variable], name: Text, value: Value) -> [Variable]? 
 pub spec fn Context.block(self, body: [Statement]) -> Progress? {
   decreases (file_count(@included), weight(body), 0, 1)
 
-  statement = body.last() else return Progress { text: [], scope: @scope }
+  statement = body.last() else return @wrote(Output {})
   done = try @block(body[..body.size - 1])
   next = try Context { ..self, scope: done.scope }.statement(statement)
-  Progress { text: done.text + next.text, scope: next.scope }
+  Progress { output: done.output.followed_by(next.output), scope: next.scope }
 }
 
 // Only a `let` changes the scope, so nothing leaks out of a block or an include.
@@ -66,11 +73,11 @@ pub spec fn Context.statement(self, statement: Statement) -> Progress? {
 
   match statement.action {
     :define(name, value) => Progress {
-      text: [],
+      output: Output {},
       scope: try defined(@scope, name, try meaning.of(value, @scope)),
     }
-    :assert(condition, _) => if try @holds(condition) { @wrote([]) } else { none }
-    :write(pieces) => @wrote((try @pieces(pieces)) + ['\n'])
+    :assert(condition, _) => if try @holds(condition) { @wrote(Output {}) } else { none }
+    :write(pieces) => @wrote(Output { text: (try @pieces(pieces)) + ['\n'] })
     :include(index) => {
       if index >= min(@includes.size, @included.size) { return none }
       arguments = try meaning.of_bindings(@includes[index].arguments, @scope)
@@ -81,7 +88,7 @@ pub spec fn Context.statement(self, statement: Statement) -> Progress? {
   }
 }
 
-spec fn Context.wrote(self, text: [u8]) -> Progress { Progress { text, scope: @scope } }
+spec fn Context.wrote(self, output: Output) -> Progress { Progress { output, scope: @scope } }
 
 pub spec fn Context.holds(self, condition: Expression) -> Bool? {
   if meaning.of(condition, @scope) is some(:bool(truth)) { truth } else { none }
@@ -100,18 +107,18 @@ pub spec fn Context.pieces(self, pieces: [Piece]) -> [u8]? {
   }
 }
 
-pub spec fn Context.choose(self, branches: [Branch]) -> [u8]? {
+pub spec fn Context.choose(self, branches: [Branch]) -> Output? {
   decreases (file_count(@included), branches_weight(branches), 0, 0)
 
-  branch = branches.first() else return []
+  branch = branches.first() else return Output {}
   if branch.condition is some(condition) and not try @holds(condition) {
     return @choose(branches[1..])
   }
 
-  (try @block(branch.body)).text
+  (try @block(branch.body)).output
 }
 
-pub spec fn Context.repeat(self, header: Loop, body: [Statement]) -> [u8]? {
+pub spec fn Context.repeat(self, header: Loop, body: [Statement]) -> Output? {
   decreases (file_count(@included), weight(body), 3, 0)
 
   match header.items {
@@ -127,12 +134,12 @@ pub spec fn Context.repeat(self, header: Loop, body: [Statement]) -> [u8]? {
   }
 }
 
-pub spec fn Context.over_items(self, header: Loop, body: [Statement], items: [Value]) -> [u8]? {
+pub spec fn Context.over_items(self, header: Loop, body: [Statement], items: [Value]) -> Output? {
   decreases (file_count(@included), weight(body), 2, items.size)
 
-  item = items.last() else return []
+  item = items.last() else return Output {}
   done = try @over_items(header, body, items[..items.size - 1])
-  done + try @turn(header, body, items.size - 1, item)
+  done.followed_by(try @turn(header, body, items.size - 1, item))
 }
 
 pub spec fn Context.over_numbers(
@@ -141,16 +148,22 @@ pub spec fn Context.over_numbers(
   body: [Statement],
   first: Int,
   last: Int,
-) -> [u8]? {
+) -> Output? {
   decreases (file_count(@included), weight(body), 2, max(last - first + 1, 0))
 
-  if last < first { return [] }
+  if last < first { return Output {} }
   if not fits(last) { return none }
   done = try @over_numbers(header, body, first, last - 1)
-  done + try @turn(header, body, last - first, :number(last))
+  done.followed_by(try @turn(header, body, last - first, :number(last)))
 }
 
-pub spec fn Context.turn(self, header: Loop, body: [Statement], count: Int, item: Value) -> [u8]? {
+pub spec fn Context.turn(
+  self,
+  header: Loop,
+  body: [Statement],
+  count: Int,
+  item: Value,
+) -> Output? {
   decreases (file_count(@included), weight(body), 1, 0)
 
   if not fits(count) { return none }
@@ -160,7 +173,8 @@ pub spec fn Context.turn(self, header: Loop, body: [Statement], count: Int, item
     @scope
   }
 
-  (try Context { ..self, scope: try defined(counted, header.item, item) }.block(body)).text
+  done = try Context { ..self, scope: try defined(counted, header.item, item) }.block(body)
+  Output { turns: 1 }.followed_by(done.output)
 }
 
 spec fn fits(number: Int) -> Bool { Int.min_value() <= number <= Int.max_value() }

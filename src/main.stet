@@ -197,6 +197,13 @@ fn check_sites(template: Linked, sites: [cli.File]) -> u8 {
 
 // Returns the site's whole configuration, or reports its error and returns none.
 fn expand_site(template: Linked, site: cli.File) -> Text? {
+  // No site gets one past either limit.
+  claim after renderer.render(_, variables) returned text {
+    text.size <= 100_000_000
+      and expansion.of(template, variables, []) is some(whole)
+      and whole.turns <= 10_000_000
+  }
+
   claim after renderer.render failed Problem(problem) {
     any io.print_error(printed) returned _ {
       printed == "fwx: site {site_name(site)}: {problem.report()}"

@@ -2,7 +2,7 @@
 import ./checked { CheckedSite }
 import ./directives { Loop, Piece }
 import ./evaluator { Miscalculation, Scope, evaluate, evaluate_as }
-import ./expansion { Context }
+import ./expansion { Context, Output }
 import ./expressions { Expression }
 import ./includes { Linked }
 import ./meaning
@@ -17,7 +17,10 @@ const blank_bytes = ascii_set(" \t\r\n")
 // Returns the whole configuration, or fails with a Problem and gives none of it.
 pub fn render(main: Linked, site: Site) -> Text uses nothing {
   // So there's no text if there's an error on any line that's reached, in any include.
-  claim if succeeds { expansion.of(main, site, []) == result.bytes }
+  claim if succeeds {
+    expansion.of(main, site, []) is some(whole) and whole.text == result.bytes
+  }
+
   claim if succeeds { not expansion.is_blank(result.bytes) }
 
   // An error is never dropped or replaced, and its trace has every include that led there. The
@@ -25,8 +28,8 @@ pub fn render(main: Linked, site: Site) -> Text uses nothing {
   claim if fails Problem(problem) {
     is_traced(problem, main.template, main.included)
       or (is_untroubled()
-        and expansion.of(main, site, []) is some(text)
-        and expansion.is_blank(text))
+        and expansion.of(main, site, []) is some(whole)
+        and expansion.is_blank(whole.text))
   } else {
     is_untroubled()
   }
@@ -90,8 +93,8 @@ fn expand(linked: Linked, checked: CheckedSite, arguments: [(Text, Value)], edit
 }
 
 // Whether there's a text that's wanted, and it's just what the output has gained.
-spec fn adds(before: Str, after: Str, wanted: [u8]?) -> Bool {
-  wanted is some(text) and after.bytes == before.bytes + text
+spec fn adds(before: Str, after: Str, wanted: Output?) -> Bool {
+  wanted is some(gained) and after.bytes == before.bytes + gained.text
 }
 
 // A template that's being expanded, and the variables that it can see.
@@ -155,7 +158,7 @@ fn Frame.run_block(edit self, body: [Statement], edit output: Text) {
   max_depth expressions.max_nesting
   claim if succeeds { @sees(old @variables()) }
   claim if succeeds {
-    (old @context()).block(body) is some(done) and adds(old output, output, done.text)
+    (old @context()).block(body) is some(done) and adds(old output, output, done.output)
   }
 
   claim if fails Problem(problem) {
@@ -169,7 +172,7 @@ fn Frame.run_block(edit self, body: [Statement], edit output: Text) {
     // A statement only adds variables, which is why forgetting the newest ends the block's scope.
     invariant @still_has(old @variables())
     invariant (old @context()).block(body[..at]) is some(done)
-      and adds(old output, output, done.text)
+      and adds(old output, output, done.output)
       and @sees(done.scope)
 
     @run(statement, edit output) catch e {
@@ -188,7 +191,7 @@ fn Frame.run(edit self, statement: Statement, edit output: Text) {
   claim if succeeds { @still_has(old @variables()) }
   claim if succeeds {
     (old @context()).statement(statement) is some(done)
-      and adds(old output, output, done.text)
+      and adds(old output, output, done.output)
       and @sees(done.scope)
   }
 
@@ -333,11 +336,13 @@ fn Frame.run_turn(
 
 fn Frame.write(self, pieces: [Piece], edit output: Text) {
   claim if succeeds {
-    @context().pieces(pieces) is some(text) and adds(old output, output, text + ['\n'])
+    @context().pieces(pieces) is some(text)
+      and adds(old output, output, Output { text: text + ['\n'] })
   }
 
   for at, piece in pieces {
-    invariant adds(old output, output, @context().pieces(pieces[..at]))
+    invariant @context().pieces(pieces[..at]) is some(text)
+      and adds(old output, output, Output { text })
 
     match piece {
       :plain(text) => output.add(text)
