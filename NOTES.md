@@ -5,7 +5,6 @@
 - **Should a site with an error lose the file from an earlier run?** It keeps it, since that's a whole configuration and may be the only copy. The report says that the file is out of date.
 - **What is the parent prefix of an address that's simply written down,** such as 10.4.0.1? It has none, so adding to it is refused until the template says which prefix it's in.
 - **Should an address in a prefix's place be refused in a branch that no site takes?** It's only refused once a site reaches it, so `check` can pass a template that a new site will fail on. The alternative is to check every line's types before expanding.
-- **Should a site have a limit on its time or size?** It has none, so a loop over every address of 0.0.0.0/0 runs until memory is gone, and the sites after it aren't saved.
 
 ## Rules that must always hold
 1. A subnet or an address that I calculate is the one that I asked for, and lies inside its parent prefix. If it wouldn't, I get an error, and never a value that has wrapped around or spilled next door.
@@ -16,11 +15,14 @@
 6. An include that leads back to itself is refused.
 7. A site's configuration depends only on the templates and its own site file. It never gets another site's values or another site's file.
 8. A blank configuration is never printed or saved, and never replaces a site's file.
+9. A site that passes a limit gets no output at all, and every other site gets just what it would get alone.
+10. A site within the limits, whose configuration isn't blank, gets its whole text, which neither check changes.
 
 ## Other rules
 - A site stops at its first error, so each run reports one for each site. A site file that can't be read is that site's error.
 - Every variable in a site file is calculated, so a mistake in one is an error even if no template uses it. A branch that isn't taken isn't calculated, and nor is the right side of an `and` or an `or` that's already decided.
 - Only spaces, tabs, CR and LF count as blank in a configuration. One that has anything else, even a no-break space, is given out.
+- A turn counts as it starts, and a line once all its holes are filled. So a mistake in a line is reported even if that line would pass the limit on bytes. The LF that's added to a last line counts.
 - `for n in 4 to 1` has no turns, and doesn't count down.
 - A report shows the first 8 items of a list, and 3 levels of lists and records. It shows text as it is, even a password.
 - A negative number never counts from the end. It's outside the prefix or the list.

@@ -155,7 +155,7 @@ fn write_site(template: Linked, site: cli.File, folder: Path) -> u8 {
   claim before io.save(target, saved, _) {
     target.bytes == outputs.path_for(folder, site).bytes
       and last inputs.load_site(site) returned variables
-      and last renderer.render(_, variables) returned text
+      and last renderer.render(_, variables, _) returned text
       and saved == text.bytes
   }
 
@@ -198,7 +198,7 @@ fn check_sites(template: Linked, sites: [cli.File]) -> u8 {
 // Returns the site's whole configuration, or reports its error and returns none.
 fn expand_site(template: Linked, site: cli.File) -> Text? {
   // No site gets one past either limit.
-  claim after renderer.render(_, variables) returned text {
+  claim after renderer.render(_, variables, _) returned text {
     text.size <= 100_000_000
       and expansion.of(template, variables, []) is some(whole)
       and whole.turns <= 10_000_000

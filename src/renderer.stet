@@ -1,6 +1,7 @@
 // Expands a template for one site.
 import ./checked { CheckedSite }
 import ./directives { Loop, Piece }
+import ./drafts { Draft, Limits, OverLimit }
 import ./evaluator { Miscalculation, Scope, evaluate, evaluate_as }
 import ./expansion { Context, Output }
 import ./expressions { Expression }
@@ -15,13 +16,17 @@ import ./values { Mistake, Value }
 const blank_bytes = ascii_set(" \t\r\n")
 
 // Returns the whole configuration, or fails with a Problem and gives none of it.
-pub fn render(main: Linked, site: Site) -> Text uses nothing {
+pub fn render(main: Linked, site: Site, limits: Limits = Limits {}) -> Text uses nothing {
   // So there's no text if there's an error on any line that's reached, in any include.
   claim if succeeds {
-    expansion.of(main, site, []) is some(whole) and whole.text == result.bytes
+    expansion.of(main, site, []) is some(whole)
+      and whole.text == result.bytes
+      and whole.turns <= limits.turns
   }
 
-  claim if succeeds { not expansion.is_blank(result.bytes) }
+  claim if succeeds {
+    result.size <= limits.bytes and not expansion.is_blank(result.bytes)
+  }
 
   // An error is never dropped or replaced, and its trace has every include that led there. The
   // only one that's on no line is a blank configuration.
@@ -34,17 +39,17 @@ pub fn render(main: Linked, site: Site) -> Text uses nothing {
     is_untroubled()
   }
 
-  var output = ""
+  var output = Draft(limits)
   checked = CheckedSite(site, main)
   expand(main, checked, [], edit output) catch TooDeep(_) { panic("no block is open yet") }
-  if output.bytes.all(byte => blank_bytes.has(byte)) {
+  if output.text.bytes.all(byte => blank_bytes.has(byte)) {
     fail Problem {
       message: "the configuration from {main.template.source.path} is empty",
       trace: [],
     }
   }
 
-  output
+  output.text
 }
 
 // Whether this is the problem that was raised, with a step for each include that it came out of.
@@ -65,7 +70,7 @@ spec fn is_untroubled() -> Bool {
   Source.problem never called and Frame.include never failed Problem(_)
 }
 
-fn expand(linked: Linked, checked: CheckedSite, arguments: [(Text, Value)], edit output: Text) {
+fn expand(linked: Linked, checked: CheckedSite, arguments: [(Text, Value)], edit output: Draft) {
   claim if succeeds {
     adds(old output, output, expansion.of(linked, checked.site, arguments))
   }
@@ -92,9 +97,12 @@ fn expand(linked: Linked, checked: CheckedSite, arguments: [(Text, Value)], edit
   frame.run_block(linked.template.body, edit output)
 }
 
-// Whether there's a text that's wanted, and it's just what the output has gained.
-spec fn adds(before: Str, after: Str, wanted: Output?) -> Bool {
-  wanted is some(gained) and after.bytes == before.bytes + gained.text
+// Whether there's an output that's wanted, and it's just what the draft has gained.
+spec fn adds(before: Draft, after: Draft, wanted: Output?) -> Bool {
+  wanted is some(gained)
+    and after.text.bytes == before.text.bytes + gained.text
+    and after.turns == before.turns + gained.turns
+    and after.limits == before.limits
 }
 
 // A template that's being expanded, and the variables that it can see.
@@ -154,7 +162,7 @@ fn Frame.receive(self, input: Input, arguments: [(Text, Value)]) -> Value {
   }
 }
 
-fn Frame.run_block(edit self, body: [Statement], edit output: Text) {
+fn Frame.run_block(edit self, body: [Statement], edit output: Draft) {
   max_depth expressions.max_nesting
   claim if succeeds { @sees(old @variables()) }
   claim if succeeds {
@@ -179,6 +187,7 @@ fn Frame.run_block(edit self, body: [Statement], edit output: Text) {
       match e {
         Problem(problem) => fail problem
         Miscalculation(mistake) => fail @locate(statement.line, mistake)
+        OverLimit(over) => fail @template.source.problem(statement.line, over.message)
         TooDeep(_) => fail @template.source.problem(statement.line, expressions.too_deep)
       }
     }
@@ -187,7 +196,7 @@ fn Frame.run_block(edit self, body: [Statement], edit output: Text) {
   @forget_after(outer_size)
 }
 
-fn Frame.run(edit self, statement: Statement, edit output: Text) {
+fn Frame.run(edit self, statement: Statement, edit output: Draft) {
   claim if succeeds { @still_has(old @variables()) }
   claim if succeeds {
     (old @context()).statement(statement) is some(done)
@@ -213,7 +222,7 @@ fn Frame.run(edit self, statement: Statement, edit output: Text) {
   }
 }
 
-fn Frame.include(self, include: Include, linked: Linked, edit output: Text) {
+fn Frame.include(self, include: Include, linked: Linked, edit output: Draft) {
   proved require any at, each in @included {
     @template.includes.get(at) is some(own)
       and own.line == include.line
@@ -242,7 +251,7 @@ fn Frame.include(self, include: Include, linked: Linked, edit output: Text) {
   }
 }
 
-fn Frame.choose(edit self, branches: [Branch], edit output: Text) {
+fn Frame.choose(edit self, branches: [Branch], edit output: Draft) {
   claim if succeeds { @sees(old @variables()) }
   claim if succeeds { adds(old output, output, (old @context()).choose(branches)) }
   claim if fails Problem(problem) {
@@ -269,7 +278,7 @@ fn Frame.holds(self, condition: Expression) -> Bool {
   evaluate_as(condition, @scope, value => value.as_bool("a condition"))
 }
 
-fn Frame.repeat(edit self, line: Int, header: Loop, body: [Statement], edit output: Text) {
+fn Frame.repeat(edit self, line: Int, header: Loop, body: [Statement], edit output: Draft) {
   spec outer = old @context()
   claim if succeeds {
     @sees(outer.scope) and adds(old output, output, outer.repeat(header, body))
@@ -311,7 +320,7 @@ fn Frame.run_turn(
   count: Int,
   item: Value,
   body: [Statement],
-  edit output: Text,
+  edit output: Draft,
 ) {
   claim if succeeds { @sees(old @variables()) }
   claim if succeeds {
@@ -324,6 +333,7 @@ fn Frame.run_turn(
     is_untroubled()
   }
 
+  output.count_turn()
   outer_size = @scope.size
   if header.counter is some(counter) { @define(line, counter, :number(count)) }
   @define(line, header.item, item)
@@ -334,7 +344,7 @@ fn Frame.run_turn(
   @forget_after(outer_size)
 }
 
-fn Frame.write(self, pieces: [Piece], edit output: Text) {
+fn Frame.write(self, pieces: [Piece], edit output: Draft) {
   claim if succeeds {
     @context().pieces(pieces) is some(text)
       and adds(old output, output, Output { text: text + ['\n'] })
@@ -342,7 +352,7 @@ fn Frame.write(self, pieces: [Piece], edit output: Text) {
 
   for at, piece in pieces {
     invariant @context().pieces(pieces[..at]) is some(text)
-      and adds(old output, output, Output { text })
+      and (output.is_cut or adds(old output, output, Output { text }))
 
     match piece {
       :plain(text) => output.add(text)
@@ -350,7 +360,7 @@ fn Frame.write(self, pieces: [Piece], edit output: Text) {
     }
   }
 
-  output.push('\n')
+  output.end_line()
 }
 
 // A name never changes its meaning, so it can't be defined again while it's in scope.

@@ -1,13 +1,18 @@
 import ./problems { Source }
 
 // Returns the configuration, or else the report of what went wrong.
-fn outcome(template: Str, site: Str = "lan = 10.4.0.0/16", parts: [(Text, Text)] = []) -> Text {
+fn outcome(
+  template: Str,
+  site: Str = "lan = 10.4.0.0/16",
+  parts: [(Text, Text)] = [],
+  limits: Limits = Limits {},
+) -> Text {
   {
     linked = includes.link("main.fw", Source("main.fw", template), name => {
       Source(name, (parts.first_where(part => part.0 == name) else panic("no such part")).1)
     })
 
-    render(linked, sites.parse(Source("oslo.site", site)))
+    render(linked, sites.parse(Source("oslo.site", site)), limits)
   } catch Problem(problem) {
     problem.report()
   }
@@ -353,6 +358,137 @@ test "blocks and includes that are only too deep together get a report" {
       at a:399: % if true
       included from main.fw:601: % include "a"
     """
+}
+
+test "the turn or the line that passes a limit is traced through every include" {
+  template = "% for row in [7, 8]\n% include \"a\"\n% end"
+  parts: List<(Text, Text)> = [("a", "% for n in 1 to 2\né\{\{ n }}\r\n% end")]
+  outer = `
+      included from main.fw:2: % include "a"
+      in the loop at main.fw:1: % for row in [7, 8]
+          row = 8
+    `
+
+  expect outcome(template, parts: parts, limits: Limits { turns: 6, bytes: 20 })
+    == "é1\r\né2\r\n".repeat(2)
+  expect outcome(template, parts: parts, limits: Limits { turns: 5, bytes: 20 }) == """
+    this loop passes the limit of 5 turns for a site
+      at a:1: % for n in 1 to 2
+    {outer}
+    """
+  expect outcome(template, parts: parts, limits: Limits { turns: 6, bytes: 19 }) == """
+    this line passes the limit of 19 bytes for a site
+      at a:2: é\{\{ n }}
+      in the loop at a:1: % for n in 1 to 2
+          n = 2
+    {outer}
+    """
+}
+
+test "a mistake is reported even if its own line is too long" {
+  expect outcome(`too long {{ 1 }} {{ 1 / 0 }}`, limits: Limits { bytes: 3 })
+    .starts_with("1 / 0 divides by zero")
+}
+
+test "a line is never given out with a piece missing" {
+  line = each(`{{ "long" }}a`, `a{{ "long" }}`, `long{{ "a" }}`)
+  expect outcome(line, limits: Limits { bytes: 3 }).starts_with("this line passes the limit")
+}
+
+test "a loop over all the numbers stops at the limit" {
+  template = "% for n in -9223372036854775807 - 1 to 9223372036854775807\n% end"
+  expect outcome(template, limits: Limits { turns: 100 }).starts_with("this loop passes the limit")
+}
+
+// One template in a chain. Its loop includes the next and writes a line, and a mistake may follow.
+data Level {
+  turns: Int where 0 <= it <= 3,
+  is_over_list: Bool,
+  width: Int where 1 <= it <= 3,
+  has_mistake: Bool,
+}
+
+type Levels = List<Level> where it.size <= 4
+type Shortfall = Int where 0 <= it <= 40
+
+// Something that an expansion does, with the file and line of it and of each include around it.
+data Event { places: List<Text>, turns: Int = 0, text: Text = "", is_mistake: Bool = false }
+
+fn Level.template(self, depth: Int) -> Text {
+  items: Text = if @is_over_list { "[{"0, ".repeat(@turns)}]" } else { "1 to {@turns}" }
+  """
+    % for n in {items}
+    % include "{depth + 1}"
+    {"é".repeat(@width)}
+    % end
+    % assert {not @has_mistake}, "mistake"
+    """
+}
+
+fn events_of(levels: [Level], depth: Int, outer: List<Text>) -> List<Event> {
+  level = levels.get(depth) else return []
+  var events = List<Event>()
+  for _ in 0..level.turns {
+    events.push(Event { places: outer + ["{depth}:1"], turns: 1 })
+    events.append(events_of(levels, depth + 1, outer + ["{depth}:2"]))
+    events.push(Event { places: outer + ["{depth}:3"], text: "é".repeat(level.width) + "\n" })
+  }
+
+  events.push(Event { places: outer + ["{depth}:5"], is_mistake: level.has_mistake })
+  events
+}
+
+// Returns the configuration, or else the places and the message of the first error.
+fn modeled(events: [Event], limits: Limits) -> List<Text> {
+  var text = "", turns = 0
+  for event in events {
+    text.add(event.text)
+    turns += event.turns
+    message: Text = if event.is_mistake {
+      "mistake"
+    } else if turns > limits.turns {
+      "this loop passes the limit of {limits.turns} turns for a site"
+    } else if text.size > limits.bytes {
+      "this line passes the limit of {limits.bytes} bytes for a site"
+    } else {
+      continue
+    }
+
+    return event.places + [message]
+  }
+
+  [if text.is_empty() { empty_report } else { text }]
+}
+
+test "limits and mistakes are met just where a plain count says" (
+  levels: Levels,
+  fewer_turns: Shortfall,
+  fewer_bytes: Shortfall,
+) {
+  var parts: List<(Text, Text)> = [("{levels.size}", "")]
+  for depth, level in levels { parts.push(("{depth}", level.template(depth))) }
+
+  events = events_of(levels, 0, ["main.fw:1"])
+  limits = Limits {
+    turns: max(events.sum(event => event.turns) - each(0, 1, fewer_turns), 0),
+    bytes: max(events.sum(event => event.text.size) - each(0, 1, fewer_bytes), 0),
+  }
+
+  expect outlined(outcome(`% include "0"`, parts: parts, limits: limits)) == modeled(events, limits)
+}
+
+// Cuts a report down to its places, outermost first, and its message.
+fn outlined(report: Str) -> List<Text> {
+  var outline = List<Text>()
+  for part in report.split_text("\n  ") {
+    if outline.is_empty() {
+      outline.push(part)
+    } else if (part.strip_prefix("at ") else part.strip_prefix("included from ")) is some(step) {
+      outline.insert(0, step.cut_text(": ").0)
+    }
+  }
+
+  outline
 }
 
 table Unbalanced | template: Str               | report: Str {
