@@ -1,10 +1,7 @@
 # Notes
 
 ## Open questions
-- **Is the "third" subnet number 2 or number 3?** Subnets and addresses are numbered from 0, as in Terraform and Ansible. So in 10.4.0.0/16, the third /24 is `subnet(24, 2)`, which is 10.4.2.0/24, and `address(10)` is 10.4.0.10.
-- **Should a site with an error lose the file from an earlier run?** It keeps it, since that's a whole configuration and may be the only copy. The report says that the file is out of date.
-- **What is the parent prefix of an address that's simply written down,** such as 10.4.0.1? It has none, so adding to it is refused until the template says which prefix it's in.
-- **Should an address in a prefix's place be refused in a branch that no site takes?** It's only refused once a site reaches it, so `check` can pass a template that a new site will fail on. The alternative is to check every line's types before expanding.
+None.
 
 ## Rules that must always hold
 1. A subnet or an address that I calculate is the one that I asked for, and lies inside its parent prefix. If it wouldn't, I get an error, and never a value that has wrapped around or spilled next door.
@@ -16,9 +13,14 @@
 7. A site's configuration depends only on the templates and its own site file. It never gets another site's values or another site's file.
 8. A blank configuration is never printed or saved, and never replaces a site's file.
 9. A site that passes a limit gets no output at all, and every other site gets just what it would get alone.
-10. A site within the limits, whose configuration isn't blank, gets its whole text, which neither check changes.
+10. A site within the limits, whose configuration isn't blank, gets the same text as it would with neither check.
 
 ## Other rules
+- Counting is from 0, so in 10.4.0.0/16 the spec's "third" /24 is `subnet(24, 2)`, and `address(10)` is 10.4.0.10.
+- A site with an error keeps its file from an earlier run, since that's a whole configuration and may be the only copy.
+- An address that's simply written down has no parent prefix, so it needs `.within` before it's added to.
+- Types are checked on the lines that a site reaches, so `check` can pass a template that a new site will fail on.
+- A list that's given as a `param` may be checked on every include.
 - A site stops at its first error, so each run reports one for each site. A site file that can't be read is that site's error.
 - Every variable in a site file is calculated, so a mistake in one is an error even if no template uses it. A branch that isn't taken isn't calculated, and nor is the right side of an `and` or an `or` that's already decided.
 - Only spaces, tabs, CR and LF count as blank in a configuration. One that has anything else, even a no-break space, is given out.
