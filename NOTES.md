@@ -6,14 +6,18 @@ None.
 ## Rules that must always hold
 1. A subnet or an address that I calculate is the one that I asked for, and lies inside its parent prefix. If it wouldn't, I get an error, and never a value that has wrapped around or spilled next door.
 2. Subnets of one size with different numbers never share an address.
-3. A site with an error gets no output, and nobody ever sees half a configuration, even after a crash. The other sites still get theirs.
+3. A site with an error gets no output, and nobody ever sees half a configuration, even after a crash. The other sites still get theirs, unless the error is in its site file and they need it as a peer.
 4. An error in a calculation tells me the site, the values involved, and the file and line of every include that led there.
 5. An address is never accepted where a prefix belongs.
 6. An include that leads back to itself is refused.
-7. A site's configuration depends only on the templates and its own site file. It never gets another site's values or another site's file.
+7. A site's configuration depends only on the templates, its own site file, and its peers' names and shared values. It never gets another site's file.
 8. A blank configuration is never printed or saved, and never replaces a site's file.
 9. A site that passes a limit gets no output at all, and every other site gets just what it would get alone.
 10. A site within the limits, whose configuration isn't blank, gets the same text as it would with neither check.
+11. A site's list of peers has every other site of the fleet exactly once, and never the site itself, or else the site gets no output.
+12. A private variable never reaches another site's configuration, except through a shared one that's calculated from it.
+13. With the same fleet, a site gets the same text from `print` and `write`, whichever other sites are named, in any order.
+14. Each of the fleet's files is read at most once in a run, so both ends of a tunnel agree.
 
 ## Other rules
 - Counting is from 0, so in 10.4.0.0/16 the spec's "third" /24 is `subnet(24, 2)`, and `address(10)` is 10.4.0.10.
@@ -38,3 +42,9 @@ None.
 - Numbers have 64 bits, and overflow is an error.
 - Expressions, blocks and includes nest at most 1,000 deep, so that runaway input gets a report and not a crash. Each operator in a chain counts as a level.
 - `and`, `or`, `not`, `if`, `then`, `else`, `true` and `false` can't be names.
+- `share` has to be on the same line as the name that it shares, so a stray one can't share the next line's password.
+- A folder whose name ends in `.site` isn't one of the fleet. A link is followed, even out of the fleet's folder, and one that leads nowhere is a site whose file can't be read.
+- A wrong fleet is reported before a broken template. Reports give a fleet's file by its path through `--fleet`, however the command line wrote it.
+- With `--fleet`, a template or an include that's one of the fleet's files is refused, with exit code 2, since it would give out that site's private variables.
+- Of a peer's faults, an error in its file is reported first, and then the first declared field that's wrong. A variable that's defined but not shared is reported by its line number, and the line isn't quoted.
+- A peer's name is text, so declaring `site` with another type is an error for any site that has a peer. So is declaring it when a peer's name has a line break, which would add a line to the configuration.
