@@ -1,4 +1,5 @@
-// Site files, which give one site's variables as `name = value`.
+// Site files, which give one site's variables as `name = value`, or as `share name = value` to let
+// other sites see it.
 import scan { Scanner }
 import ./evaluator { Miscalculation, Scope }
 import ./expressions { Expression }
@@ -6,7 +7,18 @@ import ./literals
 import ./problems { Source, Step }
 import ./values { Value }
 
-pub type Site { source: Source, variables: Scope, lines: Map<Text, Int> }
+// The field that has a peer's name, which is why no shared variable can be called that.
+pub const name_field = "site"
+
+// `shared` has those of the variables that other sites may see.
+pub type Site {
+  source: Source,
+  variables: Scope,
+  pub readonly shared: Scope,
+  lines: Map<Text, Int>,
+}
+
+data Definition { name: Text, is_shared: Bool, expression: Expression }
 
 // A value may use the variables above it. Each is calculated now, whether or not it's ever used.
 pub fn parse(take source: Source) -> Site {
@@ -23,12 +35,12 @@ pub fn parse(take source: Source) -> Site {
 
   source.check_line_ends()
   var input = literals.scanner(source.text.trim_end())
-  var variables = Scope()
+  var variables = Scope(), shared = Scope()
   var lines = Map<Text, Int>()
   index = scan.LineIndex.new(source.text)
   while input.skip_to_token() is not none {
     line = index.line_at(input.offset())
-    (name, expression) = parse_definition(edit input) catch e {
+    Definition { name, is_shared, expression } = parse_definition(edit input) catch e {
       match e {
         scan.ParseError(error) => fail source.problem(error.line, error.message)
         TooDeep(_) => fail source.problem(line, expressions.too_deep)
@@ -39,23 +51,36 @@ pub fn parse(take source: Source) -> Site {
       fail source.problem(line, "`{name}` is already defined, on line {earlier}")
     }
 
-    variables[name] = evaluator.evaluate(expression, variables) catch Miscalculation(e) {
+    if is_shared and name == name_field {
+      fail source.problem(line, "can't share `{name}`, since other sites see this one's name there")
+    }
+
+    value = evaluator.evaluate(expression, variables) catch Miscalculation(e) {
       fail source.problem(index.line_at(e.offset), e.message, e.variables)
     }
 
+    if is_shared { shared[name] = value }
+    variables[name] = value
     lines[name] = line
   }
 
-  Site { source, variables, lines }
+  Site { source, variables, shared, lines }
 }
 
-fn parse_definition(edit input: Scanner) -> (Text, Expression) {
+fn parse_definition(edit input: Scanner) -> Definition {
   before = input.text[..input.offset()].cut_last('\n')
   if not (before.1 else before.0).is_blank() { fail literals.unexpected(edit input, "a new line") }
 
-  name = literals.parse_name(edit input)
+  first = literals.parse_name(edit input)
+  is_shared = first == "share" and has_word_on_line(input)
+  name = if is_shared { literals.parse_name(edit input) } else { first }
   literals.expect_symbol(edit input, "=")
-  (name, expressions.parse(edit input))
+  Definition { name, is_shared, expression: expressions.parse(edit input) }
+}
+
+// A word on a later line doesn't count, or a stray `share` would share the variable below it.
+fn has_word_on_line(input: Scanner) -> Bool {
+  input.rest.cut('\n').0.trim_start().get(0) is some(next) and literals.name_bytes.has(next)
 }
 
 pub fn Site.path(self) -> Str { @source.path }
