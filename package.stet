@@ -5,4 +5,4 @@ limits src/main.stet
   // Includes are in the main template's folder, which isn't an argument and so can't be listed.
   may read anything
   may edit $--out
-  only src/main, src/inputs, src/outputs may use files
+  only src/main, src/inputs, src/rosters may use files

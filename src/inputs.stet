@@ -2,11 +2,12 @@
 import cli
 import io
 import ./includes { Linked, Unreadable }
+import ./peers { Fleet }
 import ./problems { Problem, Source }
 import ./sites { Site }
 
-// `paths` has every file that the template was read from.
-pub data Loaded { template: Linked, paths: List<Path> }
+// All that's read before any site is expanded. `paths` has every file that it came from.
+pub data Loaded { template: Linked, fleet: Frozen<Fleet>? = none, paths: List<Path> }
 
 // A site file was given in the template's place. It would pass for a template of plain lines.
 pub data Misplaced { site: Text }
@@ -14,7 +15,7 @@ pub data Misplaced { site: Text }
 // A file was given as a site, but nothing would have told it from a template.
 pub data Misnamed { file: Text }
 
-const site_suffix = ".site"
+pub const site_suffix = ".site"
 
 pub fn check_site_suffixes(files: [cli.File]) {
   for file in files {
@@ -30,7 +31,7 @@ pub fn load_template(file: cli.File) -> Loaded {
   main_name = file_name(file)
   folder = file.setting().parent_folder()
   var paths: List<Path> = [file.path()]
-  template = includes.link(main_name, read_source(file), name => {
+  template = includes.link(main_name, read_source(file.path(), file.text()), name => {
     path = folder.inside(name) else fail Unreadable {
       message: "an include's path starts in the main template's folder, and has no `.` or `..`",
     }
@@ -47,21 +48,31 @@ pub fn load_template(file: cli.File) -> Loaded {
   Loaded { template, paths }
 }
 
-pub fn load_site(file: cli.File) -> Site {
+// A site of the fleet isn't read again, so that it can't differ from what its peers see.
+pub fn load_site(file: cli.File, fleet: Frozen<Fleet>?) -> Site {
   claim if succeeds { read_source never failed and sites.parse never failed }
 
-  sites.parse(read_source(file))
+  if fleet is some(known) { return known.site(site_name(file)) }
+  sites.parse(read_source(file.path(), file.text()))
 }
 
 // A site is named after its file, so sites/oslo.site is oslo.
 pub fn site_name(file: cli.File) -> Str { file_name(file).trim_suffix(site_suffix) }
 
-fn read_source(file: cli.File) -> Source {
-  text = io.read_text(file.path()) catch e { fail Problem { message: e.unquoted(), trace: [] } }
-  Source(file.text(), text)
+// `shown` is how messages name the file.
+pub fn read_source(path: Path, shown: Str) -> Source {
+  text = io.read_text(path) catch e { fail Problem { message: e.unquoted(), trace: [] } }
+  Source(shown, text)
 }
 
 fn file_name(file: cli.File) -> Str {
   (before, after) = file.text().cut_last('/')
   after else before
+}
+
+// A path that can't be looked up can't be read or saved either, and that's reported when it's
+// tried.
+pub fn identity(path: Path) -> (Int, Int)? {
+  stat = try (io.stat(path) catch _ { none })
+  (stat.device, stat.inode)
 }

@@ -2,26 +2,33 @@
 import cli
 import io
 import ./expansion
-import ./includes { Linked }
 import ./inputs { Loaded, Misnamed, Misplaced, load_template, site_name }
 import ./outputs { Clash }
 import ./problems { Problem }
 import ./renderer
+import ./rosters { WrongFleet }
 
 // Expands a firewall configuration template with each site's variables.
 type Command =
-  | print(template: cli.File, site: cli.File)  // print one site's configuration
+  | print(template: cli.File, site: cli.File, Options)  // print one site's configuration
   | write(template: cli.File, sites: SiteFiles, Write)  // save each site's as FOLDER/SITE.conf
-  | check(template: cli.File, sites: SiteFiles)  // report every site's errors, and write nothing
+  // report every site's errors, and write nothing
+  | check(template: cli.File, sites: SiteFiles, Options)
 
 type SiteFiles = List<cli.File> where it.size > 0
 
+data Options {
+  fleet: cli.File?,  // the folder of all the site files, for templates that have `% peers`
+}
+
 data Write {
-  out: cli.File,  // where to save the configurations
+  out: cli.File,     // where to save the configurations
+  fleet: cli.File?,  // the folder of all the site files, for templates that have `% peers`
 }
 
 Command is cli.Cli
-Write is cli.Cli { out as "-o --out FOLDER" }
+Options is cli.Cli { fleet as "--fleet FOLDER" }
+Write is cli.Cli { out as "-o --out FOLDER", fleet as "--fleet FOLDER" }
 
 // If sites fail in different ways, the command exits with the highest of their codes.
 const exit_mistake: u8 = 1
@@ -54,7 +61,7 @@ fn main() -> u8 {
     result != 0 or every site in named { write_site(site: site) called }
   }
 
-  claim after cli.read<Command> returned :check(_, named) {
+  claim after cli.read<Command> returned :check(_, named, _) {
     result != 0 or every site in named { expand_site(site: site) called }
   }
 
@@ -63,18 +70,20 @@ fn main() -> u8 {
     takes_only_site_files(named, result)
   }
 
-  claim after cli.read<Command> returned :check(_, named) { takes_only_site_files(named, result) }
+  claim after cli.read<Command> returned :check(_, named, _) {
+    takes_only_site_files(named, result)
+  }
 
   command = cli.read<Command>("fwx") catch e { return cli.report(e) }
   match command {
-    :print(template, site) => print_site(load_template(template).template, site)
+    :print(template, site, options) => print_site(load(template, [site], options.fleet), site)
     :write(template, sites, options) => {
       inputs.check_site_suffixes(sites)
-      write_sites(load_template(template), sites, options.out.path())
+      write_sites(load(template, sites, options.fleet), sites, options.out.path())
     }
-    :check(template, sites) => {
+    :check(template, sites, options) => {
       inputs.check_site_suffixes(sites)
-      check_sites(load_template(template).template, sites)
+      check_sites(load(template, sites, options.fleet), sites)
     }
   } catch e {
     match e {
@@ -89,6 +98,10 @@ fn main() -> u8 {
       }
       Misnamed(misnamed) => {
         complain("{misnamed.file} isn't a site file, since its name doesn't end in .site")
+        exit_usage
+      }
+      WrongFleet(wrong) => {
+        complain(wrong.message)
         exit_usage
       }
       Clash(clash) => {
@@ -111,8 +124,18 @@ spec fn takes_only_site_files(named: [cli.File], exit_code: u8) -> Bool {
     or (exit_code == 2 and io.read_text never called and io.make_folders never called)
 }
 
-fn print_site(template: Linked, site: cli.File) -> u8 {
-  configuration = expand_site(template, site) else return exit_mistake
+// The sites are only checked against the fleet, so what's loaded doesn't depend on which are named.
+fn load(template: cli.File, sites: [cli.File], fleet_folder: cli.File?) -> Loaded {
+  roster = rosters.list(fleet_folder else return load_template(template))
+  for site in sites { roster.check_site(site) }
+
+  loaded = load_template(template)
+  roster.check_templates(loaded.paths)
+  Loaded { ..loaded, fleet: Frozen.of(roster.read()), paths: loaded.paths + roster.paths() }
+}
+
+fn print_site(loaded: Loaded, site: cli.File) -> u8 {
+  configuration = expand_site(loaded, site) else return exit_mistake
   io.write_stdout(configuration) catch e {
     complain("the output is incomplete: {e}")
     return exit_output_lost
@@ -144,17 +167,17 @@ fn write_sites(loaded: Loaded, sites: [cli.File], folder: Path) -> u8 {
   for site in sites {
     invariant nothing_failed() or any code in codes { code != 0 }
 
-    codes.push(write_site(loaded.template, site, folder))
+    codes.push(write_site(loaded, site, folder))
   }
 
   summarize(codes)
 }
 
-fn write_site(template: Linked, site: cli.File, folder: Path) -> u8 {
+fn write_site(loaded: Loaded, site: cli.File, folder: Path) -> u8 {
   // A site's file gets that site's configuration, and success means that it was saved.
   claim before io.save(target, saved, _) {
     target.bytes == outputs.path_for(folder, site).bytes
-      and last inputs.load_site(site) returned variables
+      and last inputs.load_site(site, _) returned variables
       and last renderer.render(_, variables, _) returned text
       and saved == text.bytes
   }
@@ -164,7 +187,7 @@ fn write_site(template: Linked, site: cli.File, folder: Path) -> u8 {
 
   path = outputs.path_for(folder, site)
   shown = outputs.shown_path_for(folder, site)
-  configuration = expand_site(template, site) else {
+  configuration = expand_site(loaded, site) else {
     // If the disk can't say whether there's an old file, it's safer to warn.
     if io.exists(path) catch _ { true } {
       complain("site {site_name(site)}: {shown} wasn't updated, and may be out of date")
@@ -181,7 +204,7 @@ fn write_site(template: Linked, site: cli.File, folder: Path) -> u8 {
   0
 }
 
-fn check_sites(template: Linked, sites: [cli.File]) -> u8 {
+fn check_sites(loaded: Loaded, sites: [cli.File]) -> u8 {
   claim if result == 0 { nothing_failed() }
   claim every site in sites { expand_site(site: site) called }
 
@@ -189,18 +212,18 @@ fn check_sites(template: Linked, sites: [cli.File]) -> u8 {
   for site in sites {
     invariant nothing_failed() or any code in codes { code != 0 }
 
-    codes.push(if expand_site(template, site) is none { exit_mistake } else { 0 })
+    codes.push(if expand_site(loaded, site) is none { exit_mistake } else { 0 })
   }
 
   summarize(codes)
 }
 
 // Returns the site's whole configuration, or reports its error and returns none.
-fn expand_site(template: Linked, site: cli.File) -> Text? {
+fn expand_site(loaded: Loaded, site: cli.File) -> Text? {
   // No site gets one past either limit.
   claim after renderer.render(_, variables, _) returned text {
     text.size <= 100_000_000
-      and expansion.of(template, variables, []) is some(whole)
+      and expansion.of(loaded.template, variables, []) is some(whole)
       and whole.turns <= 10_000_000
   }
 
@@ -210,7 +233,7 @@ fn expand_site(template: Linked, site: cli.File) -> Text? {
     }
   }
 
-  renderer.render(template, inputs.load_site(site)) catch Problem(problem) {
+  renderer.render(loaded.template, inputs.load_site(site, loaded.fleet)) catch Problem(problem) {
     complain("site {site_name(site)}: {problem.report()}")
     none
   }

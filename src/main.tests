@@ -311,6 +311,69 @@ test "output that can't be delivered exits with 3" with scenarios {
   })
 }
 
+const commands: List<Text> = ["print", "check", "write -o o"]
+
+test "a site of the fleet may be named by any path" with scenarios {
+  site = each("s/oslo.site", "./s//oslo.site", "t/../s/oslo.site")
+  folder = each("s", "s/", "./t/../s/.")
+  with_tool(() => {
+    expect run_command("print t/main.fw {site} --fleet {folder}")
+      == CommandResult { stdout: oslo_configuration }
+  })
+}
+
+test "only the sites on the command line are expanded" with scenarios {
+  with_tool(() => {
+    write_file("s/broken.site", "lan =")
+    expect run_command("write t/main.fw s/oslo.site --fleet s -o o") == CommandResult {}
+    expect read_file("o/oslo.conf") == oslo_configuration and read_file("o/lima.conf") is none
+    expect run_command("check t/main.fw s/broken.site s/oslo.site s/tiny.site --fleet s")
+      == run_command("check t/main.fw s/broken.site s/oslo.site s/tiny.site")
+  })
+}
+
+test "a wrong fleet exits with 2, and gives no output" with scenarios {
+  command = each(commands)
+  template = each("t/main.fw", "t/gone.fw")
+  (arguments, message) = each(
+    ("s/oslo.site --fleet gone", "can't list the fleet: gone: no such file or folder"),
+    ("s/oslo.site --fleet t/main.fw", "can't list the fleet: t/main.fw: it isn't a folder"),
+    ("d/oslo.site --fleet s", "d/oslo.site isn't the fleet's file, which is s/oslo.site"),
+    ("gone/oslo.site --fleet s", "gone/oslo.site isn't the fleet's file, which is s/oslo.site"),
+    ("s/gone.site --fleet s", "s/gone.site isn't in the fleet, since s has no site gone"),
+    ("s/.old.site --fleet s", "s/.old.site isn't in the fleet, since s has no site .old"),
+    ("d/oslo.site --fleet d/", "d/RIO.site and d/rio.site are both the site rio"),
+  )
+
+  with_tool(() => {
+    for name in ["s/.old", "d/oslo", "d/rio", "d/RIO"] {
+      write_file("{name}.site", "lan = 10.4.0.0/16")
+    }
+
+    expect run_command("{command} {template} {arguments}")
+      == CommandResult { exit_code: 2, stderr: "fwx: {message}\n" }
+    expect not scenarios.main_host().edit_disk(disk => disk.is_folder("o"))
+  })
+}
+
+test "one site from outside the fleet stops them all" with scenarios {
+  with_tool(() => {
+    write_file("d/lima.site", "lan = 10.5.0.0/16")
+    expect run_command("write t/main.fw s/oslo.site d/lima.site --fleet s -o o").exit_code == 2
+    expect read_file("o/oslo.conf") is none
+  })
+}
+
+test "a template can't give out one of the fleet's files" with scenarios {
+  command = each(commands)
+  with_tool(() => {
+    write_file("top.fw", `% include "s/lima.site"`)
+    report = "fwx: s/lima.site is in the fleet, so it can't be a template\n"
+    expect run_command("{command} top.fw s/oslo.site --fleet s")
+      == CommandResult { exit_code: 2, stderr: report }
+  })
+}
+
 const example = embed "../example/"
 const readme: Str = embed "../README.md"
 

@@ -1,8 +1,7 @@
 // Where each site's configuration is saved, and the checks that it can go there.
 import cli
-import io
 import unicode
-import ./inputs { site_name }
+import ./inputs { identity, site_name }
 
 // A reason to save nothing at all.
 pub data Clash { message: Text }
@@ -30,19 +29,13 @@ pub fn check_names(sites: [cli.File]) {
 }
 
 // Fails if a configuration would replace a template or a site file, under any of its names.
-pub fn check_inputs_are_kept(folder: Path, templates: [Path], sites: [cli.File]) {
-  var kept = Set.of(templates.filter_map(identity))
+// `loaded` has the templates, and the fleet's files if there's a fleet.
+pub fn check_inputs_are_kept(folder: Path, loaded: [Path], sites: [cli.File]) {
+  var kept = Set.of(loaded.filter_map(identity))
   kept.extend(sites.filter_map(site => identity(site.path())))
   for site in sites {
     if identity(path_for(folder, site)) is some(existing) and kept.has(existing) {
       fail Clash { message: "{shown_path_for(folder, site)} is a template or a site file" }
     }
   }
-}
-
-// A path that can't be looked up can't be read or saved either, and that's reported when it's
-// tried.
-fn identity(path: Path) -> (Int, Int)? {
-  stat = try (io.stat(path) catch _ { none })
-  (stat.device, stat.inode)
 }

@@ -70,5 +70,33 @@ cat oslo.site | expect_exit 2 "$PROGRAM" write main.fw /dev/stdin --out unmade
 expect_text err "/dev/stdin isn't a site file"
 test ! -e unmade
 
+# A file of the fleet may be a link to anywhere, but no output replaces it.
+mkdir fleet
+ln -s ../oslo.site fleet/oslo.site
+ln -s ../kept/oslo.conf fleet/lima.site
+for site in oslo.site fleet/oslo.site; do
+  expect_exit 0 "$PROGRAM" print main.fw "$site" --fleet fleet
+  echo 'allow 10.4.2.0/24' | diff - out
+done
+
+expect_exit 2 "$PROGRAM" write main.fw oslo.site --fleet fleet --out kept
+expect_text err 'kept/oslo.conf is a template or a site file, so nothing was saved'
+diff lima.site kept/oslo.conf
+
+# No file is in the fleet twice, by either kind of link.
+for kind in -s -P; do
+  ln "$kind" "$PWD/oslo.site" fleet/twin.site
+  expect_exit 2 "$PROGRAM" check main.fw fleet/lima.site --fleet fleet
+  expect_text err 'fleet/oslo.site and fleet/twin.site are the same file'
+  rm fleet/twin.site
+done
+
+# A link that leads nowhere is in the fleet, and is that site's error.
+ln -s nowhere fleet/lost.site
+expect_exit 1 "$PROGRAM" check main.fw ./fleet/lost.site oslo.site --fleet fleet
+expect_text err 'site lost: fleet/lost.site: no such file or folder'
+expect_text err '1 of 2 sites failed'
+expect_exit 2 "$PROGRAM" check main.fw lost.site --fleet fleet
+
 expect_exit 0 "$PROGRAM" --help
 expect_text out usage
