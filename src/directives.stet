@@ -16,8 +16,9 @@ pub type Line =
   | open_if(condition: Expression)
   | close(Closer)
 
-// Where a declared variable's value comes from: the site file, or the include's `with`.
-pub type Origin = site | param
+// Where a declared variable's value comes from: the site file, the include's `with`, or these
+// fields of every other site in the fleet.
+pub type Origin = site | param | peers(List<Field>)
 
 // A line that ends a block, and may start the next branch of an `if`.
 pub type Closer = else_if(condition: Expression) | otherwise | end
@@ -49,6 +50,7 @@ fn parse_directive(edit input: Scanner) -> Line {
   match input.eat_word(name_bytes) {
     "site" => :input(:site, parse_field(edit input))
     "param" => :input(:param, parse_field(edit input))
+    "peers" => parse_peers(edit input)
     "include" => :include(literals.parse_text(edit input), parse_arguments(edit input))
     "let" => {
       name = parse_name(edit input)
@@ -72,6 +74,15 @@ fn parse_directive(edit input: Scanner) -> Line {
       fail unexpected(edit input, "a directive after % (write %% for a line that starts with %)")
     }
   }
+}
+
+fn parse_peers(edit input: Scanner) -> Line {
+  declared = parse_field(edit input)
+  :list(:record(fields)) = declared.type else fail input.error(
+    `the type of peers has to be a list of records, such as [{site: text, lan: prefix}]`
+  )
+
+  :input(:peers(fields), declared)
 }
 
 fn parse_arguments(edit input: Scanner) -> List<Binding> {

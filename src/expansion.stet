@@ -4,15 +4,32 @@ import ./directives { Loop, Piece }
 import ./expressions { Expression }
 import ./includes { Linked }
 import ./meaning { Variable }
+import ./mesh { Peer }
+import ./peers { Peers }
 import ./sites { Site }
 import ./templates { Branch, Include, Input, Statement }
 import ./values { Value }
+
+// All that a site's configuration can depend on, besides the templates. `peers` is none if there's
+// no fleet.
+pub spec data Given { site: Site, peers: List<Peer>? }
+
+pub spec fn given(site: Site, peers: Peers?) -> Given {
+  Given {
+    site,
+    peers: if peers is some(known) {
+      mesh.others(known.fleet.members, known.own_name)
+    } else {
+      none
+    },
+  }
+}
 
 // All that a line of a template can depend on.
 pub spec data Context {
   includes: List<Include>,
   included: List<Frozen<Linked>>,
-  site: Site,
+  given: Given,
   scope: List<Variable>,
 }
 
@@ -27,28 +44,29 @@ spec fn Output.followed_by(self, next: Output) -> Output {
 pub spec data Progress { output: Output, scope: List<Variable> }
 
 // A template starts with its own inputs in scope, and nothing else.
-pub spec fn of(linked: Linked, site: Site, arguments: [(Text, Value)]) -> Output? {
+pub spec fn of(linked: Linked, given: Given, arguments: [(Text, Value)]) -> Output? {
   decreases (file_count(linked.included), weight(linked.template.body), 1, 0)
 
-  scope = try of_inputs(linked.template.inputs, site, arguments)
-  context = Context { includes: linked.template.includes, included: linked.included, site, scope }
+  scope = try of_inputs(linked.template.inputs, given, arguments)
+  context = Context { includes: linked.template.includes, included: linked.included, given, scope }
   (try context.block(linked.template.body)).output
 }
 
 // Every declared variable has to be given, and to pass its type check.
-pub spec fn of_inputs(inputs: [Input], site: Site, arguments: [(Text, Value)]) -> [Variable]? {
+pub spec fn of_inputs(inputs: [Input], given: Given, arguments: [(Text, Value)]) -> [Variable]? {
   input = inputs.last() else return []
-  scope = try of_inputs(inputs[..inputs.size - 1], site, arguments)
-  defined(scope, input.name, try of_input(input, site, arguments))
+  scope = try of_inputs(inputs[..inputs.size - 1], given, arguments)
+  defined(scope, input.name, try of_input(input, given, arguments))
 }
 
-pub spec fn of_input(input: Input, site: Site, arguments: [(Text, Value)]) -> Value? {
-  given = match input.origin {
+pub spec fn of_input(input: Input, given: Given, arguments: [(Text, Value)]) -> Value? {
+  value = match input.origin {
     :param => (try arguments.first_where(argument => argument.0 == input.name)).1
-    :site => try site.get(input.name)
+    :site => try given.site.get(input.name)
+    :peers(fields) => return mesh.list_of(try given.peers, fields)
   }
 
-  values.conform(given, input.type, input.name) catch _ { none }
+  values.conform(value, input.type, input.name) catch _ { none }
 }
 
 pub spec fn defined(scope: [Variable], name: Text, value: Value) -> [Variable]? {
@@ -81,7 +99,7 @@ pub spec fn Context.statement(self, statement: Statement) -> Progress? {
     :include(index) => {
       if index >= min(@includes.size, @included.size) { return none }
       arguments = try meaning.of_bindings(@includes[index].arguments, @scope)
-      @wrote(try of(@included[index], @site, arguments))
+      @wrote(try of(@included[index], @given, arguments))
     }
     :repeat(header, body) => @wrote(try @repeat(header, body))
     :choose(branches) => @wrote(try @choose(branches))

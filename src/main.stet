@@ -4,6 +4,7 @@ import io
 import ./expansion
 import ./inputs { Loaded, Misnamed, Misplaced, load_template, site_name }
 import ./outputs { Clash }
+import ./peers { Peers }
 import ./problems { Problem }
 import ./renderer
 import ./rosters { WrongFleet }
@@ -178,7 +179,7 @@ fn write_site(loaded: Loaded, site: cli.File, folder: Path) -> u8 {
   claim before io.save(target, saved, _) {
     target.bytes == outputs.path_for(folder, site).bytes
       and last inputs.load_site(site, _) returned variables
-      and last renderer.render(_, variables, _) returned text
+      and last renderer.render(_, variables, _, _) returned text
       and saved == text.bytes
   }
 
@@ -221,9 +222,9 @@ fn check_sites(loaded: Loaded, sites: [cli.File]) -> u8 {
 // Returns the site's whole configuration, or reports its error and returns none.
 fn expand_site(loaded: Loaded, site: cli.File) -> Text? {
   // No site gets one past either limit.
-  claim after renderer.render(_, variables, _) returned text {
+  claim after renderer.render(_, variables, peers, _) returned text {
     text.size <= 100_000_000
-      and expansion.of(loaded.template, variables, []) is some(whole)
+      and expansion.of(loaded.template, expansion.given(variables, peers), []) is some(whole)
       and whole.turns <= 10_000_000
   }
 
@@ -233,7 +234,12 @@ fn expand_site(loaded: Loaded, site: cli.File) -> Text? {
     }
   }
 
-  renderer.render(loaded.template, inputs.load_site(site, loaded.fleet)) catch Problem(problem) {
+  peers = loaded.fleet.map(fleet => Peers { fleet, own_name: site_name(site) })
+  renderer.render(
+    loaded.template,
+    inputs.load_site(site, loaded.fleet),
+    peers,
+  ) catch Problem(problem) {
     complain("site {site_name(site)}: {problem.report()}")
     none
   }

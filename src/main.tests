@@ -374,6 +374,191 @@ test "a template can't give out one of the fleet's files" with scenarios {
   })
 }
 
+fn with_files(files: [(Text, Text)], scene: fn()) {
+  scenarios.run(main, autostart: false, () => {
+    for (name, text) in files { write_file(name, text) }
+    scene()
+  })
+}
+
+const tunnels = `
+  % peers others: [{site: text, lan: prefix, gateway: address}]
+  % for n, p in others
+  tunnel {{ n }} {{ p.site }} {{ p.lan }} via {{ p.gateway + 1 }}
+  % end
+  `
+
+const mesh: List<(Text, Text)> = [
+  (
+    "main.fw",
+    "% site lan: prefix\n% site share: number\nlocal \{\{ lan }} share \{\{ share }}\n% include \"vpn.fw\"\n",
+  ),
+  ("vpn.fw", tunnels),
+  ("sites/oslo.site", "share lan = 10.4.0.0/16\nshare gateway = lan.address(1)\nshare = 3\n"),
+  ("sites/rio-2.site", "share lan = 10.7.0.0/16\nshare gateway = lan.first\n"),
+  (
+    "sites/rio.site",
+    "wan = 198.51.100.8/30\nshare lan = 10.6.0.0/16\nshare gateway = wan.address(1)\nshare extra = [1, 2]\n",
+  ),
+  (
+    "sites/Zug.site",
+    "share lan =\n  (10.0.0.0/8).subnet(16, 9)\nshare gateway = 10.9.0.5.within(lan)\n",
+  ),
+  ("sites/.oslo.site", "not a site\n"),
+  ("sites/notes.txt", "not a site\n"),
+  ("sites/old/bonn.site", "not a site\n"),
+  ("sites/folder.site/bonn.site", "not a site\n"),
+]
+
+test "a site sees every other site of the fleet, in byte order of name" with scenarios {
+  with_files(mesh, () => {
+    configuration = """
+      local 10.4.0.0/16 share 3
+      tunnel 0 Zug 10.9.0.0/16 via 10.9.0.6
+      tunnel 1 rio 10.6.0.0/16 via 198.51.100.10
+      tunnel 2 rio-2 10.7.0.0/16 via 10.7.0.1
+
+      """
+
+    expect run_command("print main.fw ./sites/oslo.site --fleet sites/")
+      == CommandResult { stdout: configuration }
+  })
+}
+
+test "a template that has peers needs a fleet" with scenarios {
+  with_files(mesh, () => {
+    report = """
+      fwx: site oslo: this template needs the other sites, so give their folder with --fleet
+        at vpn.fw:1: {tunnels.lines()[0]}
+        included from main.fw:4: % include "vpn.fw"
+
+      """
+
+    expect run_command("print main.fw sites/oslo.site")
+      == CommandResult { exit_code: 1, stderr: report }
+  })
+}
+
+test "a peer's error only fails the sites that reach their peers" with scenarios {
+  files: List<(Text, Text)> = [
+    (
+      "main.fw",
+      "% site lan: prefix\n% site vpn: bool\nlocal \{\{ lan }}\n% if vpn\n% include \"vpn.fw\"\n% end\n",
+    ),
+    ("vpn.fw", "% peers others: [\{lan: prefix}]\n% for p in others\nroute \{\{ p.lan }}\n% end\n"),
+    ("sites/kiosk.site", "share lan = 10.9.0.0/24\nvpn = false\n"),
+    ("sites/oslo.site", "share lan = 10.4.0.0/16\nvpn = true\n"),
+    ("sites/lima.site", "share lan = 10.5.0.0/20\nguest = lan.subnet(24, 20)\nvpn = true\n"),
+    ("out/oslo.conf", "earlier oslo\n"),
+  ]
+
+  with_files(files, () => {
+    report = `
+      fwx: site oslo: peer lima: subnet 20 is outside 10.5.0.0/20, whose /24 subnets are 0 to 15
+        at vpn.fw:1: % peers others: [{lan: prefix}]
+        because of sites/lima.site:2: guest = lan.subnet(24, 20)
+            lan = 10.5.0.0/20
+        included from main.fw:5: % include "vpn.fw"
+      fwx: site oslo: out/oslo.conf wasn't updated, and may be out of date
+      fwx: 1 of 2 sites failed
+
+      `
+
+    expect run_command("write main.fw sites/kiosk.site sites/oslo.site --fleet sites --out out")
+      == CommandResult { exit_code: 1, stderr: report }
+    expect read_file("out/kiosk.conf") == "local 10.9.0.0/24\n"
+    expect read_file("out/oslo.conf") == "earlier oslo\n"
+    expect run_command("check main.fw sites/kiosk.site") == CommandResult {}
+  })
+}
+
+test "a peer's private variable isn't given out, or quoted" with scenarios {
+  files: List<(Text, Text)> = [
+    (
+      "main.fw",
+      "% peers others: [\{password: text}]\n% for p in others\nkey \{\{ p.password }}\n% end\n",
+    ),
+    ("sites/oslo.site", `share password = "north"`),
+    ("sites/lima.site", `password = "south"`),
+  ]
+
+  with_files(files, () => {
+    report = """
+      fwx: site oslo: peer lima: sites/lima.site doesn't share `password`, which is private at sites/lima.site:1
+        at main.fw:1: % peers others: [\{password: text}]
+
+      """
+
+    expect run_command("print main.fw sites/oslo.site --fleet sites")
+      == CommandResult { exit_code: 1, stderr: report }
+
+    // A site needn't share what it asks of the others.
+    expect run_command("print main.fw sites/lima.site --fleet sites")
+      == CommandResult { stdout: "key north\n" }
+  })
+}
+
+test "the first peer at fault is the one that's reported" with scenarios {
+  files: List<(Text, Text)> = [
+    ("main.fw", "% peers others: [\{lan: prefix}]\npeers \{\{ others.size }}\n"),
+    ("sites/oslo.site", "share lan = 10.4.0.0/16\n"),
+    ("sites/rio.site", "share lan = 10.6.0.1\n"),
+    ("sites/lima-2.site", "a syntax error"),
+    ("sites/lima.site", "# An address, where a prefix belongs.\n\nshare lan = 10.5.0.1\n"),
+  ]
+
+  with_files(files, () => {
+    report = `
+      fwx: site oslo: peer lima: lan must be a prefix, but it's the address 10.5.0.1
+        at main.fw:1: % peers others: [{lan: prefix}]
+        defined at sites/lima.site:3: share lan = 10.5.0.1
+      fwx: 1 of 1 site failed
+
+      `
+
+    expect run_command("check main.fw sites/oslo.site --fleet sites")
+      == CommandResult { exit_code: 1, stderr: report }
+  })
+}
+
+test "a peer whose file can't be read isn't left out" with scenarios {
+  with_files(mesh, () => {
+    write_file("sites/bonn.site", [u8(0xff)])
+    outcome = run_command("print main.fw sites/oslo.site --fleet sites")
+    expect outcome.exit_code == 1 and outcome.stdout == ""
+    expect outcome.stderr.starts_with("fwx: site oslo: peer bonn: sites/bonn.site: ")
+  })
+}
+
+test "a peer whose own expansion fails is still listed, and fails nobody else" with scenarios {
+  template = `
+    % site lan: prefix
+    % peers others: [{site: text, lan: prefix}]
+    % for p in others
+    % assert not lan.overlaps(p.lan), "the LANs overlap"
+    route {{ p.lan }}
+    % end
+    `
+
+  files: List<(Text, Text)> = [
+    ("main.fw", template),
+    ("sites/lima.site", "share lan = 10.5.0.0/16\n"),
+    ("sites/oslo.site", "share lan = 10.4.0.0/16\n"),
+    ("sites/rio.site", "share lan = 10.4.128.0/20\n"),
+  ]
+
+  command = each("check", "write -o o")
+  with_files(files, () => {
+    outcome = run_command("{command} main.fw sites/oslo.site sites/lima.site --fleet sites")
+    expect outcome.exit_code == 1 and outcome.stdout == ""
+    expect outcome.stderr.starts_with("fwx: site oslo: the LANs overlap\n")
+    expect outcome.stderr.contains("10.4.128.0/20")
+    expect outcome.stderr.ends_with("fwx: 1 of 2 sites failed\n")
+    expect command == "check"
+      or read_file("o/lima.conf") == "route 10.4.0.0/16\nroute 10.4.128.0/20\n"
+  })
+}
+
 const example = embed "../example/"
 const readme: Str = embed "../README.md"
 

@@ -1,6 +1,9 @@
-// The fleet's site files, as they were read at the start of the run.
-import ./problems { Problem }
-import ./sites { Site }
+// The fleet's site files, as they were read at the start of the run, and what each site sees of
+// the others.
+import ./evaluator { Scope }
+import ./problems { Problem, Step }
+import ./sites { Site, name_field }
+import ./values { Field, Mistake, Value }
 
 // A site whose file has an error is still a member, so that no other site can just leave it out.
 pub data Member { name: Text, file: File }
@@ -16,5 +19,75 @@ pub fn Fleet.site(self, name: Str) -> Site {
   match member.file {
     :parsed(site) => site
     :broken(problem) => fail problem
+  }
+}
+
+// The fleet, from where one of its sites stands.
+pub data Peers { fleet: Frozen<Fleet>, own_name: Text }
+
+// What's wrong with a peer, and any line at fault in its file. Whoever catches it adds where the
+// peers were declared.
+pub data Fault { message: Text, step: Step? = none }
+
+// Returns a record for every other site, or fails for the first one that's at fault.
+pub fn Peers.list(self, fields: List<Field>) -> Value {
+  var records = List<Value>()
+  for member in @fleet.members {
+    if member.name != @own_name { records.push(member.record(fields)) }
+  }
+
+  values.list(records)
+}
+
+fn Member.record(self, fields: List<Field>) -> Value {
+  match @file {
+    :parsed(site) => record_of(@name, site.shared, fields) catch unmet {
+      fail @fault(explain(unmet, site))
+    }
+    :broken(problem) => {
+      step = problem.trace.first().map(step => Step { ..step, relation: :because_of })
+      fail @fault(Fault { message: problem.message, step })
+    }
+  }
+}
+
+fn Member.fault(self, cause: Fault) -> Fault {
+  Fault { ..cause, message: "peer {@name}: {cause.message}" }
+}
+
+// Why a peer can't give a declared field.
+type Unmet = not_shared(field: Text) | wrong_type(field: Text, Mistake) | line_break_in_name
+
+// This gets none of the peer's private variables, so it can't pass one on.
+pub fn record_of(name: Text, shared: Scope, fields: List<Field>) -> Value {
+  values.record_of(fields.map(field => (field.name, field_of(name, shared, field))))
+}
+
+fn field_of(name: Text, shared: Scope, field: Field) -> Value {
+  given: Value = if field.name == name_field {
+    // No text holds a line break, so that a value can't add a line to a configuration.
+    if name.has('\n') or name.has('\r') { fail Unmet.line_break_in_name }
+    :text(name)
+  } else {
+    shared.get(field.name) else fail Unmet.not_shared(field.name)
+  }
+
+  values.conform(given, field.type, field.name) catch mistake {
+    fail Unmet.wrong_type(field.name, mistake)
+  }
+}
+
+fn explain(unmet: Unmet, site: Site) -> Fault {
+  match unmet {
+    :not_shared(field) => {
+      // The line isn't quoted, since it may be private for a reason.
+      hint = site.definition(field).map(step => ", which is private at {step.path}:{step.line}")
+      Fault { message: "{site.path()} doesn't share `{field}`{hint else ""}" }
+    }
+    :wrong_type(field, mistake) if field == name_field => Fault {
+      message: "{mistake.message}, from the name of {site.path()}",
+    }
+    :wrong_type(field, mistake) => Fault { message: mistake.message, step: site.definition(field) }
+    :line_break_in_name => Fault { message: "the name of {site.path()} has a line break" }
   }
 }

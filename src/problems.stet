@@ -14,6 +14,7 @@ pub table Relation | words: Str {
   included_from    | "included from"
   in_loop          | "in the loop at"
   defined_at       | "defined at"
+  because_of       | "because of"
 }
 
 const max_quoted_bytes = 160

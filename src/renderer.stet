@@ -7,19 +7,22 @@ import ./expansion { Context, Output }
 import ./expressions { Expression }
 import ./includes { Linked }
 import ./meaning
+import ./peers { Fault, Peers }
 import ./problems { Problem, Source }
 import ./sites { Site }
 import ./templates { Branch, Include, Input, Statement, Template }
 import ./trail
-import ./values { Mistake, Value }
+import ./values { Field, Mistake, Value }
 
 const blank_bytes = ascii_set(" \t\r\n")
 
-// Returns the whole configuration, or fails with a Problem and gives none of it.
-pub fn render(main: Linked, site: Site, limits: Limits = Limits {}) -> Text uses nothing {
+// Returns the whole configuration, or fails with a Problem and gives none of it. `peers` is none if
+// no fleet was given.
+pub fn render(main: Linked, site: Site, peers: Peers?, limits: Limits = Limits {}) -> Text
+    uses nothing {
   // So there's no text if there's an error on any line that's reached, in any include.
   claim if succeeds {
-    expansion.of(main, site, []) is some(whole)
+    expansion.of(main, expansion.given(site, peers), []) is some(whole)
       and whole.text == result.bytes
       and whole.turns <= limits.turns
   }
@@ -33,14 +36,14 @@ pub fn render(main: Linked, site: Site, limits: Limits = Limits {}) -> Text uses
   claim if fails Problem(problem) {
     is_traced(problem, main.template, main.included)
       or (is_untroubled()
-        and expansion.of(main, site, []) is some(whole)
+        and expansion.of(main, expansion.given(site, peers), []) is some(whole)
         and expansion.is_blank(whole.text))
   } else {
     is_untroubled()
   }
 
   var output = Draft(limits)
-  checked = CheckedSite(site, main)
+  checked = CheckedSite(site, peers, main)
   expand(main, checked, [], edit output) catch TooDeep(_) { panic("no block is open yet") }
   if output.text.bytes.all(byte => blank_bytes.has(byte)) {
     fail Problem {
@@ -72,7 +75,7 @@ spec fn is_untroubled() -> Bool {
 
 fn expand(linked: Linked, checked: CheckedSite, arguments: [(Text, Value)], edit output: Draft) {
   claim if succeeds {
-    adds(old output, output, expansion.of(linked, checked.site, arguments))
+    adds(old output, output, expansion.of(linked, checked.given(), arguments))
   }
 
   claim if fails Problem(problem) {
@@ -89,7 +92,9 @@ fn expand(linked: Linked, checked: CheckedSite, arguments: [(Text, Value)], edit
   }
 
   for at, input in linked.template.inputs {
-    invariant frame.sees(expansion.of_inputs(linked.template.inputs[..at], checked.site, arguments))
+    invariant frame.sees(
+      expansion.of_inputs(linked.template.inputs[..at], checked.given(), arguments)
+    )
 
     frame.define(input.line, input.name, frame.receive(input, arguments))
   }
@@ -117,7 +122,7 @@ spec fn Frame.context(self) -> Context {
   Context {
     includes: @template.includes,
     included: @included,
-    site: @checked.site,
+    given: @checked.given(),
     scope: @variables(),
   }
 }
@@ -136,7 +141,7 @@ spec fn Frame.still_has(self, outer: [meaning.Variable]) -> Bool {
 // Returns a declared variable's value, checked against its type.
 fn Frame.receive(self, input: Input, arguments: [(Text, Value)]) -> Value {
   claim if succeeds {
-    expansion.of_input(input, @checked.site, arguments) is some(wanted)
+    expansion.of_input(input, @checked.given(), arguments) is some(wanted)
       and identical(result, wanted)
   }
 
@@ -151,6 +156,7 @@ fn Frame.receive(self, input: Input, arguments: [(Text, Value)]) -> Value {
       input.line,
       "{@checked.site.path()} doesn't define `{input.name}`",
     )
+    :peers(fields) => return @receive_peers(input.line, fields)
   }
 
   values.conform(value, input.type, input.name) catch Mistake(mistake) {
@@ -159,6 +165,18 @@ fn Frame.receive(self, input: Input, arguments: [(Text, Value)]) -> Value {
     fail problem.with_step(
       @checked.site.definition(input.name) else panic("the site has this variable")
     )
+  }
+}
+
+fn Frame.receive_peers(self, line: Int, fields: List<Field>) -> Value {
+  peers = @checked.peers else fail @template.source.problem(
+    line,
+    "this template needs the other sites, so give their folder with --fleet",
+  )
+
+  peers.list(fields) catch Fault(fault) {
+    problem = @template.source.problem(line, fault.message)
+    fail if fault.step is some(step) { problem.with_step(step) } else { problem }
   }
 }
 
@@ -235,7 +253,7 @@ fn Frame.include(self, include: Include, linked: Linked, edit output: Draft) {
 
   claim if succeeds {
     meaning.of_bindings(include.arguments, @variables()) is some(given)
-      and adds(old output, output, expansion.of(linked, @checked.site, given))
+      and adds(old output, output, expansion.of(linked, @checked.given(), given))
   }
 
   claim if fails Problem(problem) {

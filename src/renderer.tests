@@ -12,7 +12,7 @@ fn outcome(
       Source(name, (parts.first_where(part => part.0 == name) else panic("no such part")).1)
     })
 
-    render(linked, sites.parse(Source("oslo.site", site)), limits)
+    render(linked, sites.parse(Source("oslo.site", site)), none, limits)
   } catch Problem(problem) {
     problem.report()
   }
@@ -523,6 +523,16 @@ test "a malformed line is refused" {
   case = each(Malformed.all)
   expect outcome("% site lan: prefix\n{case.line}\n")
     == "{case.message}\n  at main.fw:2: {case.line}"
+}
+
+test "peers are declared as a site's variable is, but only as a list of records" {
+  wrong_type = each("prefix", "[prefix]", `{lan: prefix}`, `[[{lan: prefix}]]`)
+  expect outcome("% peers others: {wrong_type}")
+    .starts_with("the type of peers has to be a list of records")
+  expect outcome("% if false\n% peers others: [\{}]\n% end")
+    .starts_with("a declaration can't be inside `if` or `for`")
+  expect outcome("% site lan: prefix\n% peers lan: [\{}]")
+    .starts_with("`lan` is already declared, on line 1")
 }
 
 // Between them, these use every directive and most kinds of expression.

@@ -12,7 +12,7 @@ pub spec fn is_unbroken(trace: [Step], template: Template, included: [Frozen<Lin
   is_here = step.path == template.source.path
   match step.relation {
     :at => is_here and inner.is_empty()
-    :defined_at => inner.size == 1 and is_unbroken(inner, template, included)
+    :defined_at | :because_of => inner.size == 1 and is_unbroken(inner, template, included)
     :in_loop => is_here and is_unbroken(inner, template, included)
     :included_from => is_here and any at, linked in included {
       template.includes.get(at) is some(include)

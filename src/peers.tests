@@ -1,0 +1,52 @@
+import ./includes
+import ./problems { Source }
+import ./renderer
+
+// Returns oslo's configuration in a fleet with these others, or else the report of its error.
+fn outcome(template: Str, others: [(Text, Text)], parts: [(Text, Text)] = []) -> Text {
+  linked = includes.link("main.fw", Source("main.fw", template), name => {
+    Source(name, (parts.first_where(part => part.0 == name) else panic("no such part")).1)
+  })
+
+  files = ([("oslo", "others = [\{id = 0}]")] + others).sorted_by(file => file.0[..])
+  fleet = Fleet(files.map(((name, text)) => Member {
+    name,
+    file: :parsed(sites.parse(Source("{name}.site", text))),
+  }))
+
+  peers = Peers { fleet: Frozen.of(fleet), own_name: "oslo" }
+  renderer.render(linked, fleet.site("oslo"), peers) catch Problem(problem) { problem.report() }
+}
+
+test "a fleet of one has no peers, whatever is declared" {
+  expect outcome("% peers site: [\{site: number, lan: prefix}]\n\{\{ site.size }}", []) == "0\n"
+}
+
+test "a peer's address keeps its parent" {
+  template = "% peers others: [\{hosts: [\{ip: address}]}]\n\{\{ others[0].hosts[0].ip + 1 }}"
+  expect outcome(template, [("rio", `share hosts = [{ip = 10.6.0.0/24.last}]`)])
+    .starts_with("10.6.0.255 + 1 is outside 10.6.0.0/24")
+}
+
+test "a template sees only the fields that it declares" {
+  template = "% peers others: [\{v: \{id: number}}]\n\{\{ others }}"
+  expect outcome(template, [("rio", "share v = \{id = 1, key = 2}\nshare w = 3")])
+    .starts_with(`can't print the list [{v = {id = 1}}]`)
+}
+
+test "a field that a peer doesn't define isn't taken from another site" {
+  expect outcome(`% peers others: [{id: number}]`, [("lima", "share id = 1"), ("rio", "")])
+    == "peer rio: rio.site doesn't share `id`\n  at main.fw:1: % peers others: [\{id: number}]"
+}
+
+test "`site` is the peer's name, as one line of text" {
+  template = "% peers others: [\{site: text}]\n\{\{ others[0].site }}"
+  expect outcome(template, [("são paulo", `site = "private"`)]) == "são paulo\n"
+  expect outcome(template.replace("text", "number"), [("rio", "site = 1")]).starts_with(
+    `peer rio: site must be a number, but it's the text "rio", from the name of rio.site`
+  )
+
+  name = each("rio\nallow all", "rio\rallow all")
+  expect outcome(template, [(name, "")])
+    .starts_with("peer {name}: the name of {name}.site has a line break")
+}
