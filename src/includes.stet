@@ -22,21 +22,28 @@ spec fn leads_to(included: [Frozen<Linked>], name: Text) -> Bool {
   any linked in included { linked.name == name or leads_to(linked.included, name) }
 }
 
-// Returns each `% site` declaration of this template, and of all that it leads to.
-pub fn Linked.site_fields(self) -> Set<Field> {
-  var fields = Set<Field>(), visited = Set<Text>()
-  @collect_site_fields(edit fields, edit visited)
-  fields
+// What each `% site` declares, and the fields of each `% peers`.
+pub data Declarations { site: Set<Field> = Set(), peers: Set<List<Field>> = Set() }
+
+// Returns those of this template, and of all that it leads to.
+pub fn Linked.declarations(self) -> Declarations {
+  var found = Declarations {}, visited = Set<Text>()
+  @collect_declarations(edit found, edit visited)
+  found
 }
 
-fn Linked.collect_site_fields(self, edit fields: Set<Field>, edit visited: Set<Text>) {
+fn Linked.collect_declarations(self, edit found: Declarations, edit visited: Set<Text>) {
   if not visited.add(@name) { return }
 
   for input in @template.inputs {
-    if input.origin is :site { fields.add(input.field()) }
+    match input.origin {
+      :site => _ = found.site.add(input.field())
+      :peers(fields) => _ = found.peers.add(fields)
+      :param => {}
+    }
   }
 
-  for linked in @included { linked.collect_site_fields(edit fields, edit visited) }
+  for linked in @included { linked.collect_declarations(edit found, edit visited) }
 }
 
 // The reason that a template's file couldn't be read.

@@ -132,7 +132,8 @@ fn load(template: cli.File, sites: [cli.File], fleet_folder: cli.File?) -> Loade
 
   loaded = load_template(template)
   roster.check_templates(loaded.paths)
-  Loaded { ..loaded, fleet: Frozen.of(roster.read()), paths: loaded.paths + roster.paths() }
+  fleet = Frozen.of(roster.read(loaded.template))
+  Loaded { ..loaded, fleet, paths: loaded.paths + roster.paths() }
 }
 
 fn print_site(loaded: Loaded, site: cli.File) -> u8 {

@@ -1,13 +1,30 @@
 // The fleet's site files, as they were read at the start of the run, and what each site sees of
 // the others.
 import ./evaluator { Scope }
+import ./mesh
 import ./problems { Problem, Step }
 import ./sites { Site, name_field }
 import ./values { Field, Mistake, Value }
 
 // A site whose file has an error is still a member, so that no other site can just leave it out.
-pub data Member { name: Text, file: File }
+// `records` has what it gives to each `% peers` that it satisfies. They're made once for the whole
+// run, or a full mesh would check all of each site's shared values again for every other site.
+pub type Member {
+  pub readonly name: Text,
+  pub readonly file: File,
+  records: Map<List<Field>, Value> = Map(),
+}
+
 pub type File = parsed(Site) | broken(Problem)
+
+pub fn Member.new(name: Text, take file: File, declared: Set<List<Field>>) -> Member {
+  var member = Member { name, file }
+  for fields in declared {
+    if (member.record(fields) catch _ { none }) is some(record) { member.records[fields] = record }
+  }
+
+  member
+}
 
 pub type Fleet { pub readonly members: List<Member> }
 
@@ -29,6 +46,10 @@ pub data Peers { fleet: Frozen<Fleet>, own_name: Text }
 // peers were declared.
 pub data Fault { message: Text, step: Step? = none }
 
+pub spec fn Peers.wanted(self, fields: List<Field>) -> Value? {
+  mesh.list_of(mesh.others(@fleet.members, @own_name), fields)
+}
+
 // Returns a record for every other site, or fails for the first one that's at fault.
 pub fn Peers.list(self, fields: List<Field>) -> Value {
   var records = List<Value>()
@@ -40,6 +61,8 @@ pub fn Peers.list(self, fields: List<Field>) -> Value {
 }
 
 fn Member.record(self, fields: List<Field>) -> Value {
+  if @records.get(fields) is some(record) { return record }
+
   match @file {
     :parsed(site) => record_of(@name, site.shared, fields) catch unmet {
       fail @fault(explain(unmet, site))

@@ -9,9 +9,8 @@ fn outcome(template: Str, others: [(Text, Text)], parts: [(Text, Text)] = []) ->
   })
 
   files = ([("oslo", "others = [\{id = 0}]")] + others).sorted_by(file => file.0[..])
-  fleet = Fleet(files.map(((name, text)) => Member {
-    name,
-    file: :parsed(sites.parse(Source("{name}.site", text))),
+  fleet = Fleet(files.map(((name, text)) => {
+    Member(name, :parsed(sites.parse(Source("{name}.site", text))), linked.declarations().peers)
   }))
 
   peers = Peers { fleet: Frozen.of(fleet), own_name: "oslo" }
@@ -49,4 +48,28 @@ test "`site` is the peer's name, as one line of text" {
   name = each("rio\nallow all", "rio\rallow all")
   expect outcome(template, [(name, "")])
     .starts_with("peer {name}: the name of {name}.site has a line break")
+}
+
+test "each template gets the peers as it declares them, and only if it's reached" {
+  parts: List<(Text, Text)> = [
+    ("own", "% site others: [\{id: number}]\n\{\{ others[0].id }}"),
+    ("id", "% peers others: [\{id: number}]\n\{\{ others[0].id }}"),
+    ("ip", "% peers others: [\{ip: address}]\n\{\{ others[0].ip }}"),
+    ("wrong", `% peers others: [{ip: prefix}]`),
+  ]
+
+  template = `
+    % include "own"
+    % include "id"
+    % include "ip"
+    % include "own"
+    % if ?
+    %   include "wrong"
+    % end
+    `
+
+  others: List<(Text, Text)> = [("rio", "share id = 7\nshare ip = 10.6.0.1")]
+  expect outcome(template.replace("?", "false"), others, parts) == "0\n7\n10.6.0.1\n0\n"
+  expect outcome(template.replace("?", "true"), others, parts)
+    .starts_with("peer rio: ip must be a prefix")
 }

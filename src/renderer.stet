@@ -169,6 +169,8 @@ fn Frame.receive(self, input: Input, arguments: [(Text, Value)]) -> Value {
 }
 
 fn Frame.receive_peers(self, line: Int, fields: List<Field>) -> Value {
+  if @checked.get_peers(fields) is some(listed) { return listed }
+
   peers = @checked.peers else fail @template.source.problem(
     line,
     "this template needs the other sites, so give their folder with --fleet",

@@ -2,6 +2,7 @@
 import cli
 import io
 import unicode
+import ./includes { Linked }
 import ./inputs { identity, site_name, site_suffix }
 import ./peers { File, Fleet, Member }
 import ./problems { Problem }
@@ -93,8 +94,9 @@ pub fn Roster.check_templates(self, templates: [Path]) {
 
 pub fn Roster.paths(self) -> List<Path> { @entries.map(entry => entry.path) }
 
-pub fn Roster.read(self) -> Fleet {
-  Fleet(@entries.map(entry => Member { name: entry.name, file: entry.read() }))
+pub fn Roster.read(self, template: Linked) -> Fleet {
+  declared = template.declarations().peers
+  Fleet(@entries.map(entry => Member(entry.name, entry.read(), declared)))
 }
 
 fn Entry.read(self) -> File {
