@@ -559,6 +559,86 @@ test "a peer whose own expansion fails is still listed, and fails nobody else" w
   })
 }
 
+// In byte order, which isn't that of their files' names, or that of a dictionary.
+const office_names: List<Text> = ["Zug", "rio", "rio-2", "rio.a", "évora"]
+
+type Offer = shared | private | wrong_type | broken_file
+
+// An office with no `offer` isn't in the fleet. Those that are named go in order of `rank`.
+data Office { offer: Offer?, has_vpn: Bool, rank: u8? }
+
+fn Office.file(self, id: Int) -> Text {
+  last_line = match @offer {
+    some(:shared) | none => "share id = key - 100"
+    some(:private) => "id = key"
+    some(:wrong_type) => "share id = key.text"
+    some(:broken_file) => "share id = key - 100\nlater = key / 0"
+  }
+
+  "vpn = {@has_vpn}\nkey = {100 + id}\n{last_line}"
+}
+
+// The ticket's rules for one office, without regard to which others are named.
+fn modeled(offices: [Office], own: Int) -> Text? {
+  if offices[own].offer == :broken_file { return none }
+
+  var text = "key {100 + own}\n"
+  for id, office in offices {
+    if id == own or office.offer is none or not offices[own].has_vpn { continue }
+    if office.offer != :shared { return none }
+    text.add("{office_names[id]} {id}\n")
+  }
+
+  text
+}
+
+fn check_against_model(offices: [Office]) {
+  files: List<(Text, Text)> = [
+    (
+      "main.fw",
+      "% site vpn: bool\n% site key: number\nkey \{\{ key }}\n% if vpn\n% include \"vpn.fw\"\n% end",
+    ),
+    (
+      "vpn.fw",
+      "% peers all: [\{site: text, id: number}]\n% for p in all\n\{\{ p.site }} \{\{ p.id }}\n% end",
+    ),
+  ]
+
+  with_files(files, () => {
+    var named = List<Int>()
+    for id, office in offices {
+      if office.offer is none { continue }
+      write_file("s/{office_names[id]}.site", office.file(id))
+      if office.rank is not none { named.push(id) }
+    }
+
+    named.sort_by(id => offices[id].rank else 0)
+    paths = named.map(id => "s/{office_names[id]}.site")
+    written = run_command("write main.fw {paths.join(" ")} --fleet s -o o")
+    has_error = named.any(id => modeled(offices, id) is none)
+    expect written.exit_code == if named.is_empty() { 2 } else if has_error { 1 } else { 0 }
+
+    for id, office in offices {
+      if office.offer is none { continue }
+      wanted = modeled(offices, id)
+      printed = run_command("print main.fw s/{office_names[id]}.site --fleet s")
+      expect printed.stdout == (wanted else "")
+        and printed.exit_code == if wanted is none { 1 } else { 0 }
+      expect read_file("o/{office_names[id]}.conf") == if named.has(id) { wanted } else { none }
+    }
+  })
+}
+
+test "a site gets what a plain model says, whichever others are named, in any order" (
+  offices: [Office; 5],
+) with scenarios {
+  check_against_model(offices)
+}
+
+test "so does every site of a sound fleet" (ranks: [u8?; 5]) with scenarios {
+  check_against_model(ranks.map(rank => Office { offer: :shared, has_vpn: true, rank }))
+}
+
 const example = embed "../example/"
 const readme: Str = embed "../README.md"
 
