@@ -75,6 +75,9 @@ fn main() -> u8 {
     takes_only_site_files(named, result)
   }
 
+  // All sites see one reading of the fleet.
+  claim rosters.Roster.read.calls.size <= 1
+
   command = cli.read<Command>("fwx") catch e { return cli.report(e) }
   match command {
     :print(template, site, options) => print_site(load(template, [site], options.fleet), site)
@@ -127,6 +130,13 @@ spec fn takes_only_site_files(named: [cli.File], exit_code: u8) -> Bool {
 
 // The sites are only checked against the fleet, so what's loaded doesn't depend on which are named.
 fn load(template: cli.File, sites: [cli.File], fleet_folder: cli.File?) -> Loaded {
+  claim if succeeds and fleet_folder is some(folder) {
+    result.fleet is some(fleet)
+      and last rosters.list(folder) returned roster
+      and last rosters.Roster.read(roster, _) returned members
+      and identical(fleet.value, members)
+  }
+
   roster = rosters.list(fleet_folder else return load_template(template))
   for site in sites { roster.check_site(site) }
 
@@ -222,6 +232,16 @@ fn check_sites(loaded: Loaded, sites: [cli.File]) -> u8 {
 
 // Returns the site's whole configuration, or reports its error and returns none.
 fn expand_site(loaded: Loaded, site: cli.File) -> Text? {
+  // A site of the fleet reads no file again, and sees the fleet from its own place in it.
+  claim if loaded.fleet is not none { io.read_text never called }
+  claim before renderer.render(_, _, peers, _) {
+    if loaded.fleet is some(fleet) {
+      peers is some(known) and identical(known.fleet, fleet) and known.own_name == site_name(site)
+    } else {
+      peers is none
+    }
+  }
+
   // No site gets one past either limit.
   claim after renderer.render(_, variables, peers, _) returned text {
     text.size <= 100_000_000

@@ -14,6 +14,9 @@ pub type Member {
   pub readonly file: File,
   records: Map<List<Field>, Value> = Map(),
 }
+  claim every fields, kept in @records {
+    identical(mesh.record_of(mesh.seen(@name, @file), fields), some(kept))
+  }
 
 pub type File = parsed(Site) | broken(Problem)
 
@@ -27,11 +30,29 @@ pub fn Member.new(name: Text, take file: File, declared: Set<List<Field>>) -> Me
 }
 
 pub type Fleet { pub readonly members: List<Member> }
+  claim are_in_order(@members)
 
-pub fn Fleet.new(take members: List<Member>) -> Fleet { Fleet { members } }
+// Whether they're in byte order of name, with no name twice.
+pub spec fn are_in_order(members: [Member]) -> Bool {
+  every later in 0..members.size, earlier in 0..later {
+    members[earlier].name < members[later].name
+  }
+}
+
+pub fn Fleet.new(take members: List<Member>) -> Fleet {
+  proved require are_in_order(members)
+
+  Fleet { members }
+}
 
 // Returns a member's own variables, or fails with the error in its file.
 pub fn Fleet.site(self, name: Str) -> Site {
+  claim if succeeds {
+    any member in @members {
+      member.name == name and member.file is :parsed(site) and identical(result, site)
+    }
+  }
+
   member = @members.first_where(each => each.name == name) else panic("the site is in the fleet")
   match member.file {
     :parsed(site) => site
@@ -46,14 +67,28 @@ pub data Peers { fleet: Frozen<Fleet>, own_name: Text }
 // peers were declared.
 pub data Fault { message: Text, step: Step? = none }
 
+// Whether its line can't be mistaken, in a report, for one of a template's.
+pub spec fn Fault.is_a_cause(self) -> Bool {
+  if @step is some(step) { step.relation is :defined_at | :because_of }
+}
+
 pub spec fn Peers.wanted(self, fields: List<Field>) -> Value? {
   mesh.list_of(mesh.others(@fleet.members, @own_name), fields)
 }
 
 // Returns a record for every other site, or fails for the first one that's at fault.
 pub fn Peers.list(self, fields: List<Field>) -> Value {
+  claim if @wanted(fields) is some(wanted) { succeeds and identical(result, wanted) } else { fails }
+
+  claim if fails Fault(fault) { fault.is_a_cause() }
+
   var records = List<Value>()
-  for member in @fleet.members {
+  for at, member in @fleet.members {
+    invariant identical(
+      mesh.records_of(mesh.others(@fleet.members[..at], @own_name), fields),
+      some(records),
+    )
+
     if member.name != @own_name { records.push(member.record(fields)) }
   }
 
@@ -61,6 +96,14 @@ pub fn Peers.list(self, fields: List<Field>) -> Value {
 }
 
 fn Member.record(self, fields: List<Field>) -> Value {
+  claim if mesh.record_of(mesh.seen(@name, @file), fields) is some(wanted) {
+    succeeds and identical(result, wanted)
+  } else {
+    fails
+  }
+
+  claim if fails Fault(fault) { fault.is_a_cause() }
+
   if @records.get(fields) is some(record) { return record }
 
   match @file {
@@ -83,6 +126,21 @@ type Unmet = not_shared(field: Text) | wrong_type(field: Text, Mistake) | line_b
 
 // This gets none of the peer's private variables, so it can't pass one on.
 pub fn record_of(name: Text, shared: Scope, fields: List<Field>) -> Value {
+  // It has just the declared fields, each as it's offered, so an address keeps its parent.
+  claim succeeds == every field in fields {
+    mesh.offered(name, shared, field.name) is some(given) and values.has_type(given, field.type)
+  }
+
+  claim if succeeds {
+    result is :record(made)
+      and every field in fields { made.has(field.name) }
+      and every key, kept in made {
+        mesh.offered(name, shared, key) is some(given) and any field in fields {
+          field.name == key and values.is_declared_part(kept, given, field.type)
+        }
+      }
+  }
+
   values.record_of(fields.map(field => (field.name, field_of(name, shared, field))))
 }
 

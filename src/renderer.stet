@@ -145,6 +145,12 @@ fn Frame.receive(self, input: Input, arguments: [(Text, Value)]) -> Value {
       and identical(result, wanted)
   }
 
+  claim if fails Problem(problem) {
+    is_traced(problem, @template, @included)
+  } else {
+    is_untroubled()
+  }
+
   if input.origin is :site and @checked.get(input.field()) is some(passed) { return passed }
 
   value = match input.origin {
@@ -169,6 +175,16 @@ fn Frame.receive(self, input: Input, arguments: [(Text, Value)]) -> Value {
 }
 
 fn Frame.receive_peers(self, line: Int, fields: List<Field>) -> Value {
+  claim if succeeds {
+    @checked.peers is some(known) and identical(known.wanted(fields), some(result))
+  }
+
+  claim if fails Problem(problem) {
+    is_traced(problem, @template, @included)
+  } else {
+    is_untroubled()
+  }
+
   if @checked.get_peers(fields) is some(listed) { return listed }
 
   peers = @checked.peers else fail @template.source.problem(

@@ -10,6 +10,9 @@ import ./sites
 
 // The fleet's files, in byte order of their sites' names.
 pub type Roster { folder: cli.File, entries: List<Entry> }
+  claim every later in 0..@entries.size, earlier in 0..later {
+    @entries[earlier].name < @entries[later].name
+  }
 
 // `shown` is how messages name the file.
 data Entry { name: Text, path: Path, shown: Text }
@@ -18,17 +21,24 @@ data Entry { name: Text, path: Path, shown: Text }
 pub data WrongFleet { message: Text }
 
 pub fn list(folder: cli.File) -> Roster {
+  // No site file in the folder is left out.
+  claim after io.list_names returned file_names {
+    fails or covers(result.entries, folder, file_names)
+  }
+
   file_names = io.list_names(folder.path()) catch e {
     fail WrongFleet { message: "can't list the fleet: {e.unquoted()}" }
   }
 
   var entries = List<Entry>()
-  for file_name in file_names {
+  for at, file_name in file_names {
+    invariant covers(entries, folder, file_names[..at])
+
     if file_name.starts_with(".") or not file_name.ends_with(site_suffix) { continue }
 
-    path = path_in(folder, file_name)
-    if is_folder(path) { continue }
+    if is_folder(folder, file_name) { continue }
 
+    path = path_in(folder, file_name)
     shown: Text = "{folder.text().trim_suffix("/")}/{file_name}"
     entries.push(Entry { name: file_name.trim_suffix(site_suffix), path, shown })
   }
@@ -39,6 +49,15 @@ pub fn list(folder: cli.File) -> Roster {
   Roster { folder, entries }
 }
 
+spec fn covers(entries: [Entry], folder: cli.File, file_names: [Text]) -> Bool {
+  every file_name in file_names {
+    if file_name.ends_with(".site") and not file_name.starts_with(".") {
+      (any entry in entries { entry.name == file_name.trim_suffix(".site") })
+        or is_folder(folder, file_name) returned true
+    }
+  }
+}
+
 // A site file may be a link to anywhere, just as it may when the command line names it.
 fn path_in(folder: cli.File, file_name: Str) -> Path {
   path: Path = "{folder.path()}/{file_name}"
@@ -46,11 +65,17 @@ fn path_in(folder: cli.File, file_name: Str) -> Path {
 }
 
 // What can't be looked up stays in the fleet, as a site whose file can't be read.
-fn is_folder(path: Path) -> Bool {
-  (io.stat(path) catch _ { none }) is some(stat) and stat.kind is :folder
+fn is_folder(folder: cli.File, file_name: Text) -> Bool {
+  (io.stat(path_in(folder, file_name)) catch _ { none }) is some(stat) and stat.kind is :folder
 }
 
 fn check_distinct(entries: [Entry]) {
+  claim if succeeds {
+    every later in 0..entries.size, earlier in 0..later {
+      entries[earlier].name != entries[later].name
+    }
+  }
+
   var names = Map<Text, Text>(), files = Map<(Int, Int), Text>()
   for entry in entries {
     if names.put(unicode.name_key(entry.name), entry.shown) is some(other) {
@@ -95,6 +120,11 @@ pub fn Roster.check_templates(self, templates: [Path]) {
 pub fn Roster.paths(self) -> List<Path> { @entries.map(entry => entry.path) }
 
 pub fn Roster.read(self, template: Linked) -> Fleet {
+  // Every file is a member, whatever is wrong with it, and is read once.
+  claim result.members.size == @entries.size
+    and every at, entry in @entries { result.members[at].name == entry.name }
+  claim io.read_text.calls.size == @entries.size
+
   declared = template.declarations().peers
   Fleet(@entries.map(entry => Member(entry.name, entry.read(), declared)))
 }

@@ -17,6 +17,7 @@ pub type Site {
   pub readonly shared: Scope,
   lines: Map<Text, Int>,
 }
+  claim every name, value in @shared { identical(@variables.get(name), some(value)) }
 
 data Definition { name: Text, is_shared: Bool, expression: Expression }
 
@@ -33,12 +34,22 @@ pub fn parse(take source: Source) -> Site {
     }
   }
 
+  // A variable is only shared if its own definition says so.
+  claim if succeeds {
+    every name, _ in result.shared {
+      any parse_definition returned definition { definition.is_shared and definition.name == name }
+    }
+  }
+
   source.check_line_ends()
   var input = literals.scanner(source.text.trim_end())
   var variables = Scope(), shared = Scope()
   var lines = Map<Text, Int>()
   index = scan.LineIndex.new(source.text)
   while input.skip_to_token() is not none {
+    invariant every name, _ in variables { lines.has(name) }
+    invariant every name, value in shared { identical(variables.get(name), some(value)) }
+
     line = index.line_at(input.offset())
     Definition { name, is_shared, expression } = parse_definition(edit input) catch e {
       match e {
