@@ -669,3 +669,27 @@ test "the example gives what the README says" with scenarios {
       `
   })
 }
+
+fn is_in_readme(text: Str) -> Bool {
+  readme.contains(text.lines().map(line => "    {line}\n").join(""))
+}
+
+test "so does the example of a mesh" with scenarios {
+  with_tool(() => {
+    for (name, contents) in example { write_file(name, contents) }
+    for name in ["mesh/vpn.fw", "mesh/offices/oslo.site"] {
+      expect read_file(name) is some(text) and is_in_readme(text)
+    }
+
+    sound = run_command("print mesh/vpn.fw mesh/offices/oslo.site --fleet mesh/offices")
+    expect sound.stdout.lines().size == 2 and is_in_readme(sound.stdout)
+
+    write_file("mesh/offices/rio.site", "share gateway = 198.51.100.9\nshare lan = 10.4.128.0/20")
+    site = each("oslo", "rio")
+    outcome = run_command("print mesh/vpn.fw mesh/offices/{site}.site --fleet mesh/offices")
+    expect outcome.exit_code == 1 and outcome.stdout == ""
+    for part in ["the LANs overlap", "10.4.0.0/16", "10.4.128.0/20"] {
+      expect outcome.stderr.contains(part)
+    }
+  })
+}
