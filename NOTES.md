@@ -1,7 +1,8 @@
 # Notes
 
 ## Open questions
-None.
+- Should `.next` ever leave the parent prefix? Its ticket sets no bound, so by its words the /24 after the last one in 10.4.0.0/16 is 10.5.0.0/24, which may be another office's. SPEC.md and rule 1 forbid that, so it's an error.
+- Should a prefix that's simply written down have a `.next`? It has no parent to stay inside, and `lan.next(24)` is always next door, so it's an error, as adding to a written address is. A plan has to start from `.subnet`, as the ticket's does.
 
 ## Rules that must always hold
 1. A subnet or an address that I calculate is the one that I asked for, and lies inside its parent prefix. If it wouldn't, I get an error, and never a value that has wrapped around or spilled next door.
@@ -18,11 +19,15 @@ None.
 12. A private variable never reaches another site's configuration, except through a shared one that's calculated from it.
 13. With the same fleet, a site gets the same text from `print` and `write`, whichever other sites are named, in any order.
 14. Each of the fleet's files is read at most once in a run, so both ends of a tunnel agree.
+15. A prefix that `net.next(length)` gives has that length, and is the first such prefix to start after `net` ends.
+16. Prefixes that follow one another by `.next` never share an address.
 
 ## Other rules
 - Counting is from 0, so in 10.4.0.0/16 the spec's "third" /24 is `subnet(24, 2)`, and `address(10)` is 10.4.0.10.
 - A site with an error keeps its file from an earlier run, since that's a whole configuration and may be the only copy.
 - An address that's simply written down has no parent prefix, so it needs `.within` before it's added to.
+- A subnet's parent is the prefix that it was divided from, and not one around that. `.next` keeps the parent, and `.as_prefix` takes the address's. Prefixes are compared without regard to their parents.
+- A shared prefix keeps its parent, so a peer's `.next` stays inside its owner's plan. The report of one that wouldn't shows that parent, even if it's private.
 - Types are checked on the lines that a site reaches, so `check` can pass a template that a new site will fail on.
 - A list that's given as a `param` may be checked on every include.
 - A site stops at its first error, so each run reports one for each site. A site file that can't be read is that site's error.
