@@ -56,6 +56,14 @@ test "addresses compare by their place, whatever their parents" {
   expect answer("10.4.1.0 - start") == "256"
 }
 
+test "so do prefixes" {
+  one = each("10.4.2.0/24", "lan.subnet(24, 2)", "lan.subnet(22, 0).subnet(24, 2)")
+  other = each("10.4.2.0/24", "lan.subnet(24, 2)")
+  expect answer("[{one} == {other}, {one} != {other}, [{one}].contains({other})]")
+    == "[true, false, true]"
+  expect answer("[lan.subnet(16, 0) == lan, start.as_prefix == 10.4.0.0/32]") == "[true, true]"
+}
+
 test "prefixes, text and bools are equal or not, and have no order" {
   (one, other) =
     each(("lan", "10.4.0.0/17"), ("lan", "10.5.0.0/16"), (`"a"`, `"A"`), ("true", "false"))

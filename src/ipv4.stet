@@ -6,9 +6,15 @@ pub type Length = Int where 0 <= it <= 32
 // An address's 32 bits, as a number.
 pub type Position = Int where 0 <= it < 1 << 32
 
-// A block of addresses, such as 10.4.0.0/16.
-pub type Prefix { pub readonly first: Position, pub readonly length: Length }
+// A block of addresses, such as 10.4.0.0/16. One that was calculated remembers its parent, as an
+// address does. The parent's length is enough, since only one prefix of each length is around it.
+pub type Prefix {
+  pub readonly first: Position,
+  pub readonly length: Length,
+  pub readonly parent_length: Length?,
+}
   claim @first % block_size(@length) == 0
+  claim if @parent_length is some(outer) { outer <= @length }
 
 // An address that was calculated from a prefix remembers it, so that later arithmetic can't leave
 // it either. One that was simply written down has no parent.
@@ -22,12 +28,24 @@ pub spec fn holds(prefix: Prefix, position: Int) -> Bool {
   prefix.first <= position < prefix.first + block_size(prefix.length)
 }
 
-// Returns the prefix of this length that has the address in it.
+// Whether the two are the same block of addresses, or are both none.
+pub spec fn is_same_block(one: Prefix?, other: Prefix?) -> Bool {
+  one?.first == other?.first and one?.length == other?.length
+}
+
+// Returns the prefix of this length that has the address in it. It has no parent.
 pub fn Prefix.around(address: Address, length: Length) -> Prefix {
   claim result.length == length and holds(result, address.position)
+  claim result.parent_length is none
 
   size = 1 << (32 - length)
-  Prefix { first: address.position / size * size, length }
+  Prefix { first: address.position / size * size, length, parent_length: none }
+}
+
+pub fn Prefix.parent(self) -> Prefix? {
+  claim result?.length == @parent_length
+
+  Prefix.around(@first_address(), try @parent_length)
 }
 
 pub fn Prefix.size(self) -> Int {
@@ -52,6 +70,8 @@ pub fn Prefix.subnet(self, length: Int, index: Int) -> Prefix? {
     subnet.length == length and subnet.first == @first + index * block_size(length)
   }
 
+  claim if result is some(subnet) { is_same_block(subnet.parent(), self) }
+
   // A rule for the subnet never covers an address that belongs to somebody else.
   claim if result is some(subnet) {
     every position: Int {
@@ -61,7 +81,7 @@ pub fn Prefix.subnet(self, length: Int, index: Int) -> Prefix? {
 
   count = try @subnet_count(length)
   if not (0 <= index < count) { return none }
-  Prefix { first: @first + index * (1 << (32 - length)), length }
+  Prefix { first: @first + index * (1 << (32 - length)), length, parent_length: @length }
 }
 
 // Two networks that were given different numbers never get the same address.
@@ -148,6 +168,14 @@ pub fn Address.inside(self, parent: Prefix) -> Address? {
   claim if result is some(address) { address.position == @position and address.parent == parent }
 
   parent.address(@position - parent.first)
+}
+
+// Returns the /32 of just this address, which has the same parent.
+pub fn Address.as_prefix(self) -> Prefix {
+  claim result.first == @position and result.length == 32
+  claim is_same_block(result.parent(), @parent)
+
+  Prefix { first: @position, length: 32, parent_length: @parent?.length }
 }
 
 // Returns the address that's `steps` later, or none if that isn't inside a parent prefix.

@@ -14,6 +14,15 @@ test "subnets are counted from 0, and stop at the parent's end" {
   expect lan.subnet(each(-1, 15, 33), 0) is none
 }
 
+test "a prefix remembers the one that it was taken from" {
+  lan = prefix("10.4.0.0", 16)
+  staff = lan.subnet(22, 1) else panic("it has 64 of them")
+  expect lan.parent() is none and shown(staff.parent()) == "10.4.0.0/16"
+  expect shown(staff.subnet(24, 3)?.parent()) == "10.4.4.0/22"
+  expect shown(staff.last_address().as_prefix().parent()) == "10.4.4.0/22"
+  expect address("10.4.0.9").as_prefix().parent() is none
+}
+
 test "an address can't be moved out of its parent" {
   gateway = prefix("10.4.2.0", 24).address(10) else panic("it has 256 addresses")
   expect "{gateway}" == "10.4.2.10"

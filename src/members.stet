@@ -1,5 +1,5 @@
 // What a template can ask of a value after a dot, as in `lan.subnet(24, 2)`.
-import ./ipv4 { Address, Prefix, block_size, holds }
+import ./ipv4 { Address, Prefix, block_size, holds, is_same_block }
 import ./operators
 import ./values { Mistake, Value, wrong_type }
 
@@ -133,7 +133,11 @@ fn call(target: Value, member: Member, arguments: [Value]) -> Value {
   }
 
   claim if member is :as_prefix and target is :address(host) {
-    succeeds and result is :prefix(found) and found.first == host.position and found.length == 32
+    succeeds
+      and result is :prefix(found)
+      and found.first == host.position
+      and found.length == 32
+      and is_same_block(found.parent(), host.parent)
   }
 
   // Templates guard their own plans with these, in an `assert`.
@@ -190,7 +194,7 @@ fn call(target: Value, member: Member, arguments: [Value]) -> Value {
     :within => {
       :address(within(target.as_address(role), arguments[0].as_prefix("the argument of `.within`")))
     }
-    :as_prefix => :prefix(Prefix.around(target.as_address(role), 32))
+    :as_prefix => :prefix(target.as_address(role).as_prefix())
     :join => {
       parts = target.as_list(role).map(item => item.printed())
       :text(parts.join(arguments[0].as_text("a separator")))

@@ -1,6 +1,6 @@
 // What each operator does with each type of value. No value is ever converted to make it fit.
 import ./expressions { Operator }
-import ./ipv4 { Address, holds }
+import ./ipv4 { Address, holds, is_same_block }
 import ./values { Mistake, Value }
 
 pub fn apply(left: Value, operator: Operator, right: Value) -> Value {
@@ -56,6 +56,11 @@ pub fn apply(left: Value, operator: Operator, right: Value) -> Value {
       :greater => result == :bool(a > b)
       else => true
     }
+  }
+
+  // Prefixes are equal if they're the same block of addresses, whatever their parents.
+  claim if (left, operator, right) is (:prefix(a), :equal | :unequal, :prefix(b)) {
+    succeeds and result == :bool(is_same_block(a, b) == (operator is :equal))
   }
 
   // An address can't even be compared with a prefix.
@@ -135,7 +140,7 @@ pub fn are_equal(left: Value, right: Value) -> Bool {
     (:text(a), :text(b)) => a == b
     (:bool(a), :bool(b)) => a == b
     (:address(a), :address(b)) => a.position == b.position
-    (:prefix(a), :prefix(b)) => a == b
+    (:prefix(a), :prefix(b)) => a.first == b.first and a.length == b.length
     else => fail incomparable(left, right)
   }
 }
