@@ -165,10 +165,62 @@ test "a subnet can't be larger than its parent" {
     == "a /{length} doesn't fit in 10.4.0.0/16, whose subnets are /16 to /32"
 }
 
+test "`.next` gives the first prefix of any size that starts after this one" {
+  (steps, wanted) = each(
+    (".next(22)", "10.4.4.0/22"),
+    (".next(20)", "10.4.16.0/20"),
+    (".next(32)", "10.4.4.0/32"),
+    (".next(32).next(31)", "10.4.4.2/31"),
+    (".next(32).next(31).next(18)", "10.4.64.0/18"),
+  )
+
+  expect answer("lan.subnet(22, 0){steps}") == wanted
+  expect answer("[lan.subnet(24, 7).next(21), lan.subnet(24, 8).next(21)]")
+    == "[10.4.8.0/21, 10.4.16.0/21]"
+}
+
+test "`.next` can fill its parent, but can't spill next door or wrap around" {
+  expect answer("lan.subnet(24, 254).next(24)") == "10.4.255.0/24"
+  expect answer("0.0.0.0/0.subnet(32, 0).next(1)") == "128.0.0.0/1"
+
+  (expression, refused, parent) = each(
+    ("lan.subnet(24, 255).next(32)", "/32 after 10.4.255.0/24", "10.4.0.0/16"),
+    ("lan.subnet(24, 254).next(23)", "/23 after 10.4.254.0/24", "10.4.0.0/16"),
+    ("lan.subnet(24, 0).next(16)", "/16 after 10.4.0.0/24", "10.4.0.0/16"),
+    ("lan.subnet(24, 0).next(0)", "/0 after 10.4.0.0/24", "10.4.0.0/16"),
+    ("lan.subnet(16, 0).next(24)", "/24 after 10.4.0.0/16", "10.4.0.0/16"),
+    ("lan.subnet(24, 0).next(17).next(24)", "/24 after 10.4.128.0/17", "10.4.0.0/16"),
+    ("0.0.0.0/0.subnet(1, 1).next(32)", "/32 after 128.0.0.0/1", "0.0.0.0/0"),
+    // The parent is the prefix that was divided, and not the one around that.
+    ("lan.subnet(22, 0).subnet(24, 3).next(24)", "/24 after 10.4.3.0/24", "10.4.0.0/22"),
+    ("lan.subnet(24, 0).next(24).subnet(25, 1).next(25)", "/25 after 10.4.1.128/25", "10.4.1.0/24"),
+    ("lan.subnet(24, 0).last.as_prefix.next(32)", "/32 after 10.4.0.255/32", "10.4.0.0/24"),
+  )
+
+  expect answer(expression) == "the next {refused} is outside {parent}"
+}
+
+test "`.next` needs a parent, which a /32 gets from its address" {
+  advice = "has no parent prefix to stay inside. Start from a `.subnet` of one"
+  expect answer("lan.next(24)") == "the next /24 after 10.4.0.0/16 {advice}"
+  expect answer("10.4.0.9.as_prefix.next(30)") == "the next /30 after 10.4.0.9/32 {advice}"
+  expect answer("10.4.0.9.within(lan).as_prefix.next(30)") == "10.4.0.12/30"
+}
+
+test "`.next` takes one number, from 0 to 32" {
+  length = each(-1, 33, Int.max_value())
+  expect answer("lan.subnet(22, 0).next({length})")
+    == "the next /{length} after 10.4.0.0/22 isn't a prefix, whose length is from 0 to 32"
+  expect answer(`lan.subnet(22, 0).next("24")`)
+    == `a prefix's length must be a number, but it's the text "24"`
+  expect answer(each("lan.next", "lan.next(24, 0)")) == "`.next` is written `.next(LENGTH)`"
+}
+
 test "an address is refused wherever a prefix belongs" {
   use = each(
     "start.subnet(32, 0)",
     "start.subnet_count(32)",
+    "start.next(32)",
     "start.address(0)",
     "start.first",
     "start.last",

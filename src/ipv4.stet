@@ -93,6 +93,14 @@ pub proof fn subnets_are_apart(parent: Prefix, length: Int, one: Int, other: Int
   }
 }
 
+// Returns the first prefix of this length that starts after this one ends, or none if that isn't
+// inside a parent prefix.
+pub fn Prefix.next(self, length: Length) -> Prefix? {
+  parent = try @parent()
+  passed = @first + @size() - parent.first
+  parent.subnet(length, passed.ceil_div(1 << (32 - length)))
+}
+
 // Returns an address by its number, counted from 0, or none if the prefix has no such address.
 pub fn Prefix.address(self, index: Int) -> Address? {
   claim (result is not none) == holds(self, @first + index)

@@ -1,11 +1,12 @@
 // What a template can ask of a value after a dot, as in `lan.subnet(24, 2)`.
-import ./ipv4 { Address, Prefix, block_size, holds, is_same_block }
+import ./ipv4 { Address, Length, Prefix, block_size, holds, is_same_block }
 import ./operators
 import ./values { Mistake, Value, wrong_type }
 
 pub table Member | argument_count: Size | usage: Str {
   subnet         | 2                    | ".subnet(LENGTH, NUMBER)"
   subnet_count   | 1                    | ".subnet_count(LENGTH)"
+  next           | 1                    | ".next(LENGTH)"
   address        | 1                    | ".address(NUMBER)"
   first          | 0                    | ".first"
   last           | 0                    | ".last"
@@ -44,13 +45,15 @@ pub fn get(target: Value, name: Str, arguments: [Value]) -> Value {
     }
   }
 
-  // No member, even one that's added later, gives a way out of the prefix that it's asked of.
+  // No member, even one that's added later, gives a way out of the prefix that it's asked of,
+  // except that `.next` is held to that prefix's own parent.
   claim if succeeds and target is :prefix(parent) and result is :address(found) {
     found.parent is none or found.parent == parent
   }
 
-  claim if succeeds and target is :prefix(parent) and result is :prefix(found) {
-    every position: Int {
+  claim if succeeds and target is :prefix(asked) and result is :prefix(found) {
+    bound: Prefix? = if name == "next" { asked.parent() } else { asked }
+    bound is some(parent) and is_same_block(found.parent(), parent) and every position: Int {
       if holds(found, position) { holds(parent, position) }
     }
   }
@@ -89,6 +92,17 @@ fn call(target: Value, member: Member, arguments: [Value]) -> Value {
     if target is :prefix(parent)
         and arguments is [:number(length), :number(index)]
         and parent.subnet(length, index) is some(wanted) {
+      succeeds and result is :prefix(found) and found == wanted
+    } else {
+      fails
+    }
+  }
+
+  claim if member is :next {
+    if target is :prefix(earlier)
+        and arguments is [:number(length)]
+        and 0 <= length <= 32
+        and earlier.next(length) is some(wanted) {
       succeeds and result is :prefix(found) and found == wanted
     } else {
       fails
@@ -162,7 +176,7 @@ fn call(target: Value, member: Member, arguments: [Value]) -> Value {
     member is :address | :within | :first | :last | :netmask | :wildcard
   }
 
-  claim if succeeds and result is :prefix(_) { member is :subnet | :as_prefix }
+  claim if succeeds and result is :prefix(_) { member is :subnet | :next | :as_prefix }
 
   role = "what comes before `.{member.name}`"
   match member {
@@ -174,6 +188,7 @@ fn call(target: Value, member: Member, arguments: [Value]) -> Value {
     :subnet_count => {
       :number(subnet_count(target.as_prefix(role), arguments[0].as_number("a subnet's length")))
     }
+    :next => :prefix(next(target.as_prefix(role), arguments[0].as_number("a prefix's length")))
     :address => {
       :address(address(target.as_prefix(role), arguments[0].as_number("an address's number")))
     }
@@ -214,6 +229,22 @@ fn subnet_count(parent: Prefix, length: Int) -> Int {
   parent.subnet_count(length) else fail Mistake {
     message: "a /{length} doesn't fit in {parent}, whose subnets are /{parent.length} to /32",
   }
+}
+
+fn next(earlier: Prefix, number: Int) -> Prefix {
+  length = Length.of(number)
+    else fail no_next(earlier, number, "isn't a prefix, whose length is from 0 to 32")
+
+  parent = earlier.parent() else {
+    advice = "has no parent prefix to stay inside. Start from a `.subnet` of one"
+    fail no_next(earlier, length, advice)
+  }
+
+  earlier.next(length) else fail no_next(earlier, length, "is outside {parent}")
+}
+
+fn no_next(earlier: Prefix, length: Int, reason: Str) -> Mistake {
+  Mistake { message: "the next /{length} after {earlier} {reason}" }
 }
 
 fn address(parent: Prefix, index: Int) -> Address {
