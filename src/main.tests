@@ -639,6 +639,152 @@ test "so does every site of a sound fleet" (ranks: [u8?; 5]) with scenarios {
   check_against_model(ranks.map(rank => Office { offer: :shared, has_vpn: true, rank }))
 }
 
+const plan = `
+  lan = 10.4.0.0/16
+  staff = lan.subnet(22, 0)
+  voice = staff.next(24)
+  mgmt = voice.next(26)
+  guest = mgmt.next(23)
+  `
+
+test "a plan of mixed sizes leaves its gaps, and reserves nothing" with scenarios {
+  template = `
+    % site staff: prefix
+    % site voice: prefix
+    % site mgmt: prefix
+    % site guest: prefix
+    {{ staff }} {{ voice }} {{ mgmt }} {{ guest }}
+    spare {{ guest.next(26) }}
+    again {{ staff.next(24) }}
+    `
+
+  with_files([("main.fw", template), ("oslo.site", plan)], () => {
+    nets = "10.4.0.0/22 10.4.4.0/24 10.4.5.0/26 10.4.6.0/23"
+    expect run_command("print main.fw oslo.site")
+      == CommandResult { stdout: "{nets}\nspare 10.4.8.0/26\nagain 10.4.4.0/24\n" }
+  })
+}
+
+test "`.next` gives a prefix like any other, and `next` is still a name" with scenarios {
+  template = `
+    % site lan: prefix
+    % site next: {next: number}
+    % let staff = lan.subnet(22, 0)
+    % let net = staff.next(next.next)
+    {{ net }} {{ net.address(1) }} {{ net.last }} {{ net.netmask }} {{ net.subnet(27, 3) }}
+    {{ net == 10.4.4.0/25 }} {{ net == lan.subnet(25, 8) }}
+    {{ [10.4.4.0/25].contains(net) }} {{ net.overlaps(staff) }}
+    `
+
+  site = "lan = 10.4.0.0/16\nnext = \{next = 25}\n"
+  with_files([("main.fw", template), ("oslo.site", site)], () => {
+    parts = "10.4.4.0/25 10.4.4.1 10.4.4.127 255.255.255.128 10.4.4.96/27"
+    expect run_command("print main.fw oslo.site")
+      == CommandResult { stdout: "{parts}\ntrue true\ntrue false\n" }
+  })
+}
+
+test "a prefix keeps its parent through a list, a record and an include" with scenarios {
+  template = `
+    % site vlans: [{name: text, net: prefix}]
+    % for vlan in vlans
+    %   include "vlan.fw" with name = vlan.name, net = vlan.net
+    % end
+    `
+
+  part = `
+    % param name: text
+    % param net: prefix
+    vlan {{ name }} {{ net }} link {{ net.next(30) }}
+    `
+
+  vlans = `
+    staff = lan.subnet(23, 1)
+    vlans = [
+      {name = "staff", net = staff},
+      {name = "voice", net = staff.next(25).next(24)},
+    ]
+    `
+
+  with_files([("main.fw", template), ("vlan.fw", part)], () => {
+    write_file("oslo.site", "lan = 10.4.0.0/16\n{vlans}")
+    expect run_command("print main.fw oslo.site") == CommandResult {
+      stdout: "vlan staff 10.4.2.0/23 link 10.4.4.0/30\nvlan voice 10.4.5.0/24 link 10.4.6.0/30\n",
+    }
+
+    report = `
+      fwx: site full: the next /30 after 10.5.3.0/24 is outside 10.5.0.0/22
+        at vlan.fw:3: vlan {{ name }} {{ net }} link {{ net.next(30) }}
+            net = 10.5.3.0/24
+        included from main.fw:3: %   include "vlan.fw" with name = vlan.name, net = vlan.net
+            name = "voice"
+            net = 10.5.3.0/24
+        in the loop at main.fw:2: % for vlan in vlans
+            vlan = {name = "voice", net = 10.5.3.0/24}
+
+      `
+
+    write_file("full.site", "lan = 10.5.0.0/22\n{vlans.replace("(23, 1)", "(23, 0)")}")
+    expect run_command("print main.fw full.site") == CommandResult { exit_code: 1, stderr: report }
+  })
+}
+
+test "a shared prefix is held to its owner's parent" with scenarios {
+  template = `
+    % site voice: prefix
+    % peers others: [{site: text, voice: prefix}]
+    % for p in others
+    permit {{ voice }} to {{ p.site }} {{ p.voice }} {{ p.voice.next(26) }}
+    % end
+    `
+
+  oslo = "lan = 10.4.0.0/16\nshare voice = lan.subnet(22, 0).next(24)\n"
+  voice = "share voice = lan.subnet(25, 2).next(24)\n"
+  with_files([("vpn.fw", template), ("sites/oslo.site", oslo)], () => {
+    write_file("sites/lima.site", "lan = 10.5.0.0/20\n{voice}")
+    expect run_command("print vpn.fw sites/oslo.site --fleet sites")
+      == CommandResult { stdout: "permit 10.4.4.0/24 to lima 10.5.2.0/24 10.5.3.0/26\n" }
+
+    write_file("sites/lima.site", "lan = 10.5.0.0/23\n{voice.replace("(25, 2)", "(25, 0)")}")
+    outcome = run_command("print vpn.fw sites/oslo.site --fleet sites")
+    expect outcome.exit_code == 1 and outcome.stdout == ""
+    expect outcome.stderr.starts_with(
+      "fwx: site oslo: the next /26 after 10.5.1.0/24 is outside 10.5.0.0/23\n"
+    )
+  })
+}
+
+test "a wrong `.next` is reported like any other mistake in a calculation" with scenarios {
+  part = "% param staff: prefix\n% param length: number\nvoice \{\{ staff.next(length) }}\n"
+  template = `
+    % site lan: prefix
+    % site voice_length: number
+    first
+    % include "voice.fw" with staff = lan.subnet(22, 0), length = voice_length
+    `
+
+  site = "lan = 10.4.0.0/16\nvoice_length = 33\n"
+  with_files([("main.fw", template), ("voice.fw", part), ("oslo.site", site)], () => {
+    report = `
+      fwx: site oslo: the next /33 after 10.4.0.0/22 isn't a prefix, whose length is from 0 to 32
+        at voice.fw:3: voice {{ staff.next(length) }}
+            staff = 10.4.0.0/22
+            length = 33
+        included from main.fw:4: % include "voice.fw" with staff = lan.subnet(22, 0), length = voice_length
+            staff = 10.4.0.0/22
+            length = 33
+
+      `
+
+    expect run_command("print main.fw oslo.site") == CommandResult { exit_code: 1, stderr: report }
+
+    write_file("main.fw", "% site lan: prefix\nvoice \{\{ lan.address(10).next(24) }}\n")
+    outcome = run_command("print main.fw oslo.site")
+    expect outcome.exit_code == 1 and outcome.stdout == ""
+    expect outcome.stderr.contains("`.next` must be a prefix, but it's the address 10.4.0.10\n")
+  })
+}
+
 const example = embed "../example/"
 const readme: Str = embed "../README.md"
 
