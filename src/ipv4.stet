@@ -93,12 +93,47 @@ pub proof fn subnets_are_apart(parent: Prefix, length: Int, one: Int, other: Int
   }
 }
 
+// Whether `later` has this length, and starts after the last address of `earlier`.
+pub spec fn starts_after(later: Prefix, earlier: Prefix, length: Length) -> Bool {
+  later.length == length and later.first >= earlier.first + block_size(earlier.length)
+}
+
 // Returns the first prefix of this length that starts after this one ends, or none if that isn't
 // inside a parent prefix.
 pub fn Prefix.next(self, length: Length) -> Prefix? {
+  claim if result is some(next) { starts_after(next, self, length) }
+  claim if result is some(next) {
+    every other: Prefix {
+      if starts_after(other, self, length) { next.first <= other.first }
+    }
+  }
+
+  // It's only refused if the parent has no room left for one.
+  claim if result is none and @parent() is some(parent) {
+    every other: Prefix {
+      not (starts_after(other, self, length) and parent.covers(other))
+    }
+  }
+
+  // It never covers an address that belongs to somebody else, and nor will those that follow it.
+  claim if result is some(next) {
+    @parent() is some(parent) and parent.covers(next) and is_same_block(next.parent(), parent)
+  }
+
   parent = try @parent()
   passed = @first + @size() - parent.first
   parent.subnet(length, passed.ceil_div(1 << (32 - length)))
+}
+
+// No two networks of a plan get the same address, however many come between them.
+pub proof fn followers_are_apart(plan: [Prefix], one: Int, other: Int, position: Int) {
+  require every at in 1..plan.size { plan[at - 1].next(plan[at].length) == plan[at] }
+  require 0 <= one < other < plan.size
+
+  claim not (holds(plan[one], position) and holds(plan[other], position))
+  claim starts_after(plan[other], plan[one], plan[other].length)
+
+  if one < other - 1 { followers_are_apart(plan, one, other - 1, position) }
 }
 
 // Returns an address by its number, counted from 0, or none if the prefix has no such address.

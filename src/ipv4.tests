@@ -69,3 +69,30 @@ test "prefixes agree with the standard library's networks" (
   expect "{one.netmask()}" == "{one_net.mask()}"
   expect one.wildcard().position == one.netmask().position ^ 0xffff_ffff
 }
+
+// The ticket's rule, by trying each of the parent's addresses in turn.
+fn modeled_next(parent: Prefix, earlier: Prefix, length: Length) -> Prefix? {
+  for position in earlier.last_address().position + 1..=parent.last_address().position {
+    found = Prefix.around(Address.at(position), length)
+    if found.first == position {
+      return if parent.covers(found) { found } else { none }
+    }
+  }
+
+  none
+}
+
+type SmallLength = Int where 23 <= it <= 32
+
+test "a plan is what a plain search finds, until its parent is full" (
+  start: Position,
+  first_host: u8,
+  lengths: [SmallLength; 6],
+) {
+  parent = Prefix.around(Address.at(each(start, 0xffff_ffff)), 24)
+  var earlier = parent.subnet(32, first_host) else panic("it has 256 addresses")
+  for length in lengths {
+    expect shown(earlier.next(length)) == shown(modeled_next(parent, earlier, length))
+    if earlier.next(length) is some(next) { earlier = next }
+  }
+}

@@ -69,8 +69,9 @@ pub fn parse_text(edit input: Scanner) -> Text {
 
 // Reads a number, an address or a prefix.
 fn parse_numeric(edit input: Scanner) -> Value {
-  // An address that's written down has no parent, and is never rounded down to make a prefix.
+  // What's written down has no parent, and an address is never rounded down to make a prefix.
   claim if succeeds and result is :address(found) { found.parent is none }
+  claim if succeeds and result is :prefix(found) { found.parent() is none }
   claim if succeeds and result is :prefix(found) {
     any Address.parse returned some(written) { found.first == written.position }
   }
