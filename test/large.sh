@@ -12,6 +12,17 @@ echo 'lan = 10.16.0.0/12' > huge.site
 test "$(wc -l < out)" -eq 1048576
 test "$(tail -n 1 out)" = 'allow 10.31.255.255'
 
+# A plan of 20,000 networks that fills its LAN, and then one too many.
+{
+  printf 'lan = 10.0.0.0/8\nn0 = lan.subnet(24, 45536)\n'
+  seq 19999 | awk '{ print "n" $1 " = n" $1 - 1 ".next(24)" }'
+} > plan.site
+printf '%% site n19999: prefix\n{{ n19999 }}\n' > plan.fw
+test "$("$PROGRAM" print plan.fw plan.site)" = 10.255.255.0/24
+echo 'extra = n19999.next(32)' >> plan.site
+if "$PROGRAM" print plan.fw plan.site > out 2> err; then exit 1; fi
+grep -q 'the next /32 after 10.255.255.0/24 is outside 10.0.0.0/8' err
+
 # 250 sites, each of which gets its own addresses.
 mkdir sites
 for n in $(seq 250); do echo "lan = 10.0.$n.0/24" > "sites/$n.site"; done
