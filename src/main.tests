@@ -641,10 +641,10 @@ test "so does every site of a sound fleet" (ranks: [u8?; 5]) with scenarios {
 
 const plan = `
   lan = 10.4.0.0/16
-  staff = lan.subnet(22, 0)
-  voice = staff.next(24)
-  mgmt = voice.next(26)
-  guest = mgmt.next(23)
+  staff = lan.subnet(22, 0)   # 10.4.0.0/22
+  voice = staff.next(24)      # 10.4.4.0/24
+  mgmt = voice.next(26)       # 10.4.5.0/26
+  guest = mgmt.next(23)       # 10.4.6.0/23
   `
 
 test "a plan of mixed sizes leaves its gaps, and reserves nothing" with scenarios {
@@ -819,6 +819,8 @@ test "the example gives what the README says" with scenarios {
 fn is_in_readme(text: Str) -> Bool {
   readme.contains(text.lines().map(line => "    {line}\n").join(""))
 }
+
+expect is_in_readme(plan)
 
 test "so does the example of a mesh" with scenarios {
   with_tool(() => {
