@@ -785,6 +785,62 @@ test "a wrong `.next` is reported like any other mistake in a calculation" with 
   })
 }
 
+// Runs each command on main.fw, and expects this report, no output, and a.site's old file kept.
+fn expect_refused(sites: Str, report: Str, exit_code: u8 = 1) {
+  write_file("o/a.conf", "earlier")
+  for command in commands {
+    outcome = run_command("{command} main.fw {sites}")
+    expect outcome.exit_code == exit_code and outcome.stdout == ""
+    expect outcome.stderr.starts_with(report)
+  }
+
+  expect read_file("o/a.conf") == "earlier"
+}
+
+const range_advice = "looks like a range. Put a range in quotes, or spaces around a subtraction"
+
+test "a range of ports in a site file is refused" with scenarios {
+  files: List<(Text, Text)> = [
+    ("main.fw", "% site ports: [number]\npermit \{\{ ports.join(\",\") }}\n"),
+    ("a.site", "ports = [22, 8000-8080]\n"),
+  ]
+
+  with_files(files, () => {
+    expect_refused(
+      "a.site",
+      "fwx: site a: 8000-8080 {range_advice}\n  at a.site:1: ports = [22, 8000-8080]\n",
+    )
+  })
+}
+
+test "so is a range of addresses, in a branch that no site takes" with scenarios {
+  line = `pool {{ 10.4.0.10-10.4.0.20 }}`
+  template = "% site dhcp: bool\nhello\n% if dhcp\n{line}\n% end\n"
+  with_files([("main.fw", template), ("a.site", "dhcp = false\n")], () => {
+    expect_refused("a.site", "fwx: 10.4.0.10-10.4.0.20 {range_advice}\n  at main.fw:4: {line}\n")
+  })
+}
+
+test "any other `-` still subtracts, or is just text" with scenarios {
+  template = `
+    % site n: number
+    % site n2: number
+    % site web: text
+    % site lan: prefix
+    % # ports 8000-8080
+    {{ 8080 - 8000 }} {{ 8080 -8000 }} {{ n-1 }} {{ n2-1 }} {{ 10-n }} {{ lan.size-2 }}
+    {{ lan.address(10)-1 }} {{ 10.4.0.20 - 10.4.0.10 }}
+    permit 8000-8080 {{ web }} {{ "1-2" }} {{ 5 }}-{{ 6 }}
+    `
+
+  site = "n = 4  # not 4-5\nn2 = 7\nweb = \"9000-9090\"\nlan = 10.4.0.0/24\n"
+  with_files([("main.fw", template), ("a.site", site)], () => {
+    expect run_command("print main.fw a.site") == CommandResult {
+      stdout: "80 80 3 6 6 254\n10.4.0.9 10\npermit 8000-8080 9000-9090 1-2 5-6\n",
+    }
+  })
+}
+
 const example = embed "../example/"
 const readme: Str = embed "../README.md"
 
