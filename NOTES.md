@@ -44,6 +44,7 @@
 - Files are UTF-8, and a byte-order mark is dropped. A line keeps its ending, LF or CR LF, and a last line with none gets LF. A CR with more text after it on the same line is refused. An include's indentation isn't applied to its lines.
 - Before a `%`, any blank or invisible character counts as indentation, such as a no-break space.
 - An address with a leading zero, such as 10.04.0.1, is refused, since some tools read that as octal.
+- Only what touches a `-` makes it a range, so `2*3-1` is one. A prefix is neither a number nor an address, so `300-10.4.0.0/24.size` subtracts.
 - Numbers have 64 bits, and overflow is an error.
 - Expressions, blocks and includes nest at most 1,000 deep, so that runaway input gets a report and not a crash. Each operator in a chain counts as a level.
 - `and`, `or`, `not`, `if`, `then`, `else`, `true` and `false` can't be names.

@@ -39,11 +39,26 @@ pub fn parse_name(edit input: Scanner, wanted: Str = "a name") -> Text {
 // Returns none, and reads nothing, if what comes next isn't a literal.
 pub fn parse_literal(edit input: Scanner) -> Value? {
   first = try input.skip_to_token()
-  if first.is_digit() { return parse_numeric(edit input) }
+  if first.is_digit() {
+    start = input.offset()
+    value = parse_numeric(edit input)
+    if value is not :prefix(_) { check_not_range(input, start) }
+    return value
+  }
+
   if first == '"' { return :text(parse_text(edit input)) }
   if input.eat_keyword("true", name_bytes) { return :bool(true) }
   if input.eat_keyword("false", name_bytes) { return :bool(false) }
   none
+}
+
+// Elsewhere 8000-8080 is a range of ports, so it mustn't pass for a subtraction. `input` has just
+// read a number or an address, from `start`.
+fn check_not_range(take input: Scanner, start: Size) {
+  if eat_before_digit(edit input, "-") and parse_numeric(edit input) is not :prefix(_) {
+    advice = "Put a range in quotes, or spaces around a subtraction"
+    fail input.error("{input.text_since(start)} looks like a range. {advice}")
+  }
 }
 
 // Text can't hold a line break, so a site's value can't add a line to a configuration.
