@@ -841,6 +841,58 @@ test "any other `-` still subtracts, or is just text" with scenarios {
   })
 }
 
+const site_refusal = "is named as a site file, so it can't be included"
+
+test "a site file can't be included, and the report shows nothing from it" with scenarios {
+  files: List<(Text, Text)> = [
+    ("main.fw", "hello\n% include \"vpn.fw\"\n"),
+    ("vpn.fw", "% if false\n% include \"b.site\"\n% end\n% include \"b.site\"\n"),
+    ("a.site", "x = 1\n"),
+    ("b.site", each(`psk = "hunter2"`, `psk = "{{hunter2"`)),
+  ]
+
+  with_files(files, () => {
+    report = """
+      fwx: b.site {site_refusal}
+        at vpn.fw:2: % include "b.site"
+        included from main.fw:2: % include "vpn.fw"
+      fwx: no site gets output from a broken template
+
+      """
+
+    expect_refused("a.site", report)
+    expect run_command("write main.fw a.site b.site -o o")
+      == CommandResult { exit_code: 1, stderr: report }
+    expect read_file("o/b.conf") is none
+  })
+}
+
+test "one of the fleet's files gives exit code 2, whatever it holds" with scenarios {
+  files: List<(Text, Text)> = [
+    ("main.fw", "hello\n% include \"f/b.site\"\n"),
+    ("f/a.site", "x = 1\n"),
+    ("f/b.site", each(`psk = "hunter2"`, `psk = "{{hunter2"`)),
+    ("g/a.site", "x = 1\n"),
+  ]
+
+  with_files(files, () => {
+    report = "fwx: f/b.site is in the fleet, so it can't be a template\n"
+    expect_refused("f/a.site --fleet f", report, exit_code: 2)
+    expect_refused("g/a.site --fleet g", "fwx: f/b.site {site_refusal}\n")
+  })
+}
+
+test "that goes by the end of the include's name alone" with scenarios {
+  name = each("acl.site.fw", "b.SITE", "bsite", "old.site/b.fw")
+  with_files([("main.fw", "% include \"{name}\""), (name, "x = 1\n"), ("a.site", "")], () => {
+    expect run_command("print main.fw a.site") == CommandResult { stdout: "x = 1\n" }
+
+    refused = each("a.site", "gone.site", ".site", "./a.site", "../a.site")
+    write_file("main.fw", "% include \"{refused}\"")
+    expect_refused("a.site", "fwx: {refused} {site_refusal}\n  at main.fw:1: ")
+  })
+}
+
 const example = embed "../example/"
 const readme: Str = embed "../README.md"
 
