@@ -18,6 +18,9 @@ pub type Linked {
   // None of them leads back here, however many others it goes through.
   claim not leads_to(@included, @name)
 
+  // Only what's linked is ever expanded, and a site file would give out its private variables.
+  claim not @name.ends_with(".site")
+
 spec fn leads_to(included: [Frozen<Linked>], name: Text) -> Bool {
   any linked in included { linked.name == name or leads_to(linked.included, name) }
 }
