@@ -21,6 +21,7 @@
 14. Each of the fleet's files is read at most once in a run, so both ends of a tunnel agree.
 15. A prefix that `net.next(length)` gives has that length, and is the first such prefix to start after `net` ends.
 16. Prefixes that follow one another by `.next` never share an address.
+17. A file whose name ends in `.site` is never expanded as a template.
 
 ## Other rules
 - Counting is from 0, so in 10.4.0.0/16 the spec's "third" /24 is `subnet(24, 2)`, and `address(10)` is 10.4.0.10.
@@ -51,6 +52,6 @@
 - `share` has to be on the same line as the name that it shares, so a stray one can't share the next line's password.
 - A folder whose name ends in `.site` isn't one of the fleet. A link is followed, even out of the fleet's folder, and one that leads nowhere is a site whose file can't be read.
 - A wrong fleet is reported before a broken template. Reports give a fleet's file by its path through `--fleet`, however the command line wrote it.
-- With `--fleet`, a template or an include that's one of the fleet's files is refused, with exit code 2, since it would give out that site's private variables.
+- With `--fleet`, a template or an include that's one of the fleet's files is refused, with exit code 2, since it would give out that site's private variables. Any other include whose name ends in `.site` gives exit code 1, even if there's no such file.
 - Of a peer's faults, an error in its file is reported first, and then the first declared field that's wrong. A variable that's defined but not shared is reported by its line number, and the line isn't quoted.
 - A peer's name is text, so declaring `site` with another type is an error for any site that has a peer. So is declaring it when a peer's name has a line break, which would add a line to the configuration.

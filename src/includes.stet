@@ -74,6 +74,7 @@ spec fn Linker.continues(self, earlier: Linker) -> Bool {
 // `name` is what an include would call the main template. `read_named` finds the others, and gets
 // each name only once.
 pub fn link(name: Str, source: Source, read_named: fn(Str) -> Source fails Unreadable) -> Linked {
+  proved require not name.ends_with(".site")
   claim if succeeds {
     result.name == name
       and templates.parse(source) returns parsed
@@ -95,7 +96,7 @@ fn Linker.link_all(
   take template: Template,
   read_named: fn(Str) -> Source fails Unreadable,
 ) -> Linked {
-  proved require @open.has(name)
+  proved require @open.has(name) and not name.ends_with(".site")
   claim if succeeds {
     @continues(old self) and are_finished(result.included, @finished)
   }

@@ -25,13 +25,21 @@ pub fn check_site_suffixes(files: [cli.File]) {
 
 // An include names a file by its path from the main template's folder, which it can't leave. So a
 // name means the same file, whichever template includes it.
-pub fn load_template(file: cli.File) -> Loaded {
+//
+// An include that names a site file is refused unread. `check_refused` gets its path, and may fail
+// with a better reason.
+pub fn load_template<E>(file: cli.File, check_refused: fn(Path) fails E) -> Loaded {
   if file.text().ends_with(site_suffix) { fail Misplaced { site: file.text() } }
 
   main_name = file_name(file)
   folder = file.setting().parent_folder()
-  var paths: List<Path> = [file.path()]
+  var paths: List<Path> = [file.path()], refused: Path? = none
   template = includes.link(main_name, read_source(file.path(), file.text()), name => {
+    if name.ends_with(site_suffix) {
+      refused = folder.inside(name)
+      fail Unreadable { message: "{name} is named as a site file, so it can't be included" }
+    }
+
     path = folder.inside(name) else fail Unreadable {
       message: "an include's path starts in the main template's folder, and has no `.` or `..`",
     }
@@ -43,7 +51,10 @@ pub fn load_template(file: cli.File) -> Loaded {
 
     paths.push(path)
     Source(shown, text)
-  })
+  }) catch Problem(problem) {
+    if refused is some(path) { check_refused(path) }
+    fail problem
+  }
 
   Loaded { template, paths }
 }

@@ -137,10 +137,10 @@ fn load(template: cli.File, sites: [cli.File], fleet_folder: cli.File?) -> Loade
       and identical(fleet.value, members)
   }
 
-  roster = rosters.list(fleet_folder else return load_template(template))
+  roster = rosters.list(fleet_folder else return load_template(template, _ => {}))
   for site in sites { roster.check_site(site) }
 
-  loaded = load_template(template)
+  loaded = load_template(template, path => roster.check_templates([path]))
   roster.check_templates(loaded.paths)
   fleet = Frozen.of(roster.read(loaded.template))
   Loaded { ..loaded, fleet, paths: loaded.paths + roster.paths() }

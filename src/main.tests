@@ -279,8 +279,10 @@ test "includes are found from the main template's folder" with scenarios {
 test "an include can't leave that folder, or come back under another name" with scenarios {
   bad_path = "an include's path starts in the main template's folder, and has no `.` or `..`"
   (name, message) = each(
-    ("../s/oslo.site", bad_path),
-    ("/s/oslo.site", bad_path),
+    ("../s/oslo.site", "../s/oslo.site {site_refusal}"),
+    ("/s/oslo.site", "/s/oslo.site {site_refusal}"),
+    ("../t/main.fw", bad_path),
+    ("/t/main.fw", bad_path),
     ("./top.fw", bad_path),
     ("", bad_path),
     ("top.fw", "this include leads back to itself: top.fw -> top.fw"),
