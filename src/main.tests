@@ -895,6 +895,34 @@ test "that goes by the end of the include's name alone" with scenarios {
   })
 }
 
+const nul_refusal = "it has a NUL byte, so it may be damaged"
+
+test "a template that a crash has filled with NULs replaces no configuration" with scenarios {
+  name = each("main.fw", "rules.fw")
+  with_files([("main.fw", "hello\n% include \"rules.fw\"\n"), ("a.site", "x = 1\n")], () => {
+    write_file(name, "\0".repeat(4096))
+    trail = if name == "main.fw" { "" } else { "  at main.fw:2: % include \"rules.fw\"\n" }
+    expect_refused("a.site", "fwx: {name}: {nul_refusal}\n{trail}fwx: no site gets output")
+
+    write_file("main.fw", "hello\n% include \"rules.fw\"\n")
+    write_file("rules.fw", "")
+    expect run_command("print main.fw a.site") == CommandResult { stdout: "hello\n" }
+  })
+}
+
+test "a site file with a NUL in a comment fails that site, and those that need it" with scenarios {
+  files: List<(Text, Text)> = [
+    ("main.fw", "% peers o: [\{lan: prefix}]\n% for p in o\nroute \{\{ p.lan }}\n% end\n"),
+    ("f/a.site", "share lan = 10.4.0.0/16\n"),
+    ("f/lima.site", "share lan = 10.5.0.0/16\n# the rest is lo{"\0".repeat(16)}"),
+  ]
+
+  with_files(files, () => {
+    expect_refused("f/lima.site", "fwx: site lima: f/lima.site: {nul_refusal}\n")
+    expect_refused("f/a.site --fleet f", "fwx: site a: peer lima: f/lima.site: {nul_refusal}\n")
+  })
+}
+
 const example = embed "../example/"
 const readme: Str = embed "../README.md"
 
