@@ -923,6 +923,33 @@ test "a site file with a NUL in a comment fails that site, and those that need i
   })
 }
 
+// Between them, these have plain text, holes, directives, quotes and comments.
+const sound_files: List<(Text, Text)> = [
+  ("main.fw", "% site key: text\nkey \{\{ key }} \{\{ \"q\" }}\n% # note\n% include \"vpn.fw\"\n"),
+  ("vpn.fw", "% peers o: [\{key: text}]\n% if false\nnever\n% end\npeer \{\{ o[0].key }}\n"),
+  ("f/a.site", "key = \"north\"  # note\n"),
+  ("f/b.site", "share key = \"south\"\nunused = \"x\"\n# note"),
+]
+
+test "a NUL anywhere in any file is refused just as a byte that isn't UTF-8 is" (position: u8)
+    with scenarios {
+  (name, text) = each(sound_files)
+  at = Int(position) % (text.size + 1)
+  command = "{each(commands)} main.fw f/a.site --fleet f"
+  with_files(sound_files, () => {
+    expect run_command("write main.fw f/a.site --fleet f -o o") == CommandResult {}
+
+    write_file(name, concat([text.bytes[..at], [u8(0xff)], text.bytes[at..]]))
+    model = run_command(command)
+    stderr = model.stderr.replace("it isn't UTF-8 text", nul_refusal)
+    expect stderr.contains("{name}: {nul_refusal}")
+
+    write_file(name, "{text[..at]}\0{text[at..]}")
+    expect run_command(command) == CommandResult { exit_code: 1, stderr }
+    expect read_file("o/a.conf") == "key north q\npeer south\n"
+  })
+}
+
 const example = embed "../example/"
 const readme: Str = embed "../README.md"
 

@@ -1,7 +1,9 @@
 // Errors in templates and site files, with the trail of lines that led to each.
 
 // A template or a site file. `path` is how messages name it.
-pub data Source { path: Text, text: Text }
+pub type Source { pub readonly path: Text, pub readonly text: Text }
+  // A crash can leave NULs in a file, so one that has any is never parsed.
+  claim not @text.has('\0')
 
 // `trace` starts where the error happened, and works outward.
 pub data Problem { message: Text, trace: List<Step> }
