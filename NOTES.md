@@ -22,6 +22,7 @@
 15. A prefix that `net.next(length)` gives has that length, and is the first such prefix to start after `net` ends.
 16. Prefixes that follow one another by `.next` never share an address.
 17. A file whose name ends in `.site` is never expanded as a template.
+18. No configuration that's printed or saved has a NUL byte.
 
 ## Other rules
 - Counting is from 0, so in 10.4.0.0/16 the spec's "third" /24 is `subnet(24, 2)`, and `address(10)` is 10.4.0.10.
@@ -42,7 +43,7 @@
 - A main template whose name ends in `.site` is refused, with exit code 2, since that means that the template was left out. Any other name is taken for a template. If a site file is misnamed too, that's the one that's reported.
 - `write` saves nothing, and exits with 2, if two sites have the same name (ignoring case), or if an output file is one of the templates or site files. It makes the output folder if that's missing.
 - An output file that's a symbolic link isn't followed or replaced, so that site isn't saved, and `write` exits with 3.
-- Files are UTF-8, and a byte-order mark is dropped. A line keeps its ending, LF or CR LF, and a last line with none gets LF. A CR with more text after it on the same line is refused. An include's indentation isn't applied to its lines.
+- Files are UTF-8, and one that isn't is reported as that, even if it has a NUL byte too. A byte-order mark is dropped. A line keeps its ending, LF or CR LF, and a last line with none gets LF. A CR with more text after it on the same line is refused. An include's indentation isn't applied to its lines.
 - Before a `%`, any blank or invisible character counts as indentation, such as a no-break space.
 - An address with a leading zero, such as 10.04.0.1, is refused, since some tools read that as octal.
 - Only what touches a `-` makes it a range, so `2*3-1` is one. A prefix is neither a number nor an address, so `300-10.4.0.0/24.size` subtracts.

@@ -50,7 +50,7 @@ pub fn load_template<E>(file: cli.File, check_refused: fn(Path) fails E) -> Load
     }
 
     paths.push(path)
-    Source(shown, text)
+    undamaged_source(shown, text)
   }) catch Problem(problem) {
     if refused is some(path) { check_refused(path) }
     fail problem
@@ -73,6 +73,14 @@ pub fn site_name(file: cli.File) -> Str { file_name(file).trim_suffix(site_suffi
 // `shown` is how messages name the file.
 pub fn read_source(path: Path, shown: Str) -> Source {
   text = io.read_text(path) catch e { fail Problem { message: e.unquoted(), trace: [] } }
+  undamaged_source(shown, text) catch e { fail Problem { message: e.message, trace: [] } }
+}
+
+fn undamaged_source(shown: Str, text: Str) -> Source {
+  if text.has('\0') {
+    fail Unreadable { message: "{shown}: it has a NUL byte, so it may be damaged" }
+  }
+
   Source(shown, text)
 }
 

@@ -23,6 +23,8 @@ const max_quoted_bytes = 160
 
 // Drops the byte-order mark that some editors add.
 pub fn Source.new(path: Str, text: Str) -> Source {
+  proved require not text.has('\0')
+
   Source { path, text: text.trim_prefix("\u{feff}") }
 }
 
