@@ -73,3 +73,35 @@ test "each template gets the peers as it declares them, and only if it's reached
   expect outcome(template.replace("?", "true"), others, parts)
     .starts_with("peer rio: ip must be a prefix")
 }
+
+// The ways for a site not to reach an include.
+table Detour | template: Str {
+  in_if      | "% if false\n?\n% end"
+  in_else    | "% if true\n% else\n?\n% end"
+  no_numbers | "% for n in 1 to 0\n?\n% end"
+  no_items   | "% for n in []\n?\n% end"
+  after_stop | "% assert false, \"spoke\"\n?"
+}
+
+// Work for each pair of sites, or each site and template, runs far past a test's time.
+test "a site pays nothing for the templates that it doesn't reach" {
+  detour = each(Detour.all)
+  (template_count, declaration) = each(
+    (1, `% peers others: [{site: text}]`),
+    (1, `% peers others: [{id: number}]`),
+    (10_000, "% site id: number"),
+  )
+
+  lines = List.filled_by(template_count, n => "% include \"{n}\"").join("\n")
+  template = "spoke\n{detour.template.replace("?", lines)}"
+  linked = includes.link("main.fw", Source("main.fw", template), name => Source(name, declaration))
+  site = sites.parse(Source("spoke.site", "share id = 1"))
+  declared = linked.declarations().peers
+  fleet =
+    Frozen.of(Fleet(List.filled_by(60_000, n => Member(n.zero_pad(5), :parsed(site), declared))))
+  for member in fleet.members {
+    peers = Peers { fleet, own_name: member.name }
+    text = renderer.render(linked, site, peers) catch Problem(problem) { "{problem.message}\n" }
+    expect text == "spoke\n"
+  }
+}

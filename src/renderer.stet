@@ -42,6 +42,10 @@ pub fn render(main: Linked, site: Site, peers: Peers?, limits: Limits = Limits {
     is_untroubled()
   }
 
+  // Work on a declaration, which can grow with the fleet, waits until its template is reached.
+  claim never uses peers.Peers.list except [Frame.receive]
+  claim never uses values.conform except [Frame.receive]
+
   var output = Draft(limits)
   checked = CheckedSite(site, peers, main)
   expand(main, checked, [], edit output) catch TooDeep(_) { panic("no block is open yet") }
