@@ -1,7 +1,7 @@
-// Checks a site's variables and lists its peers once, and not on every include. Otherwise a loop
-// over a long list would check the whole list again on each turn.
+// Checks a site's variable, or lists its peers, the first time that a template needs it. Doing so
+// on every include would check a long list again on each turn of a loop over it, and doing so up
+// front would make every spoke pay for its hub's peers.
 import ./expansion { Given }
-import ./includes { Linked }
 import ./peers { Peers }
 import ./sites { Site }
 import ./values { Field, Value }
@@ -24,33 +24,32 @@ pub type CheckedSite {
     @peers is some(known) and identical(known.wanted(fields), some(kept))
   }
 
-pub fn CheckedSite.new(site: Site, peers: Peers?, main: Linked) -> CheckedSite {
+pub fn CheckedSite.new(site: Site, peers: Peers?) -> CheckedSite {
   claim identical(result.site, site) and identical(result.peers, peers)
 
-  var checked = CheckedSite { site, peers }
-  declared = main.declarations()
-  for field in declared.site {
-    // One that fails is left out, since it's only an error if its template is reached.
-    if site.get(field.name) is some(given) and conformed(given, field) is some(kept) {
-      checked.passed[field] = kept
-    }
-  }
-
-  for fields in declared.peers {
-    if peers is some(known) and (known.list(fields) catch _ { none }) is some(kept) {
-      checked.listed[fields] = kept
-    }
-  }
-
-  checked
+  CheckedSite { site, peers }
 }
 
 pub spec fn CheckedSite.given(self) -> Given { expansion.given(@site, @peers) }
 
-pub fn CheckedSite.get(self, field: Field) -> Value? { @passed.get(field) }
+// Returns none if the site doesn't define the variable, and fails if it has another type.
+pub fn CheckedSite.get(edit self, field: Field) -> Value? {
+  if @passed.get(field) is some(kept) { return kept }
 
-pub fn CheckedSite.get_peers(self, fields: List<Field>) -> Value? { @listed.get(fields) }
+  value = values.conform(try @site.get(field.name), field.type, field.name)
+  @passed[field] = value
+  value
+}
 
-fn conformed(given: Value, field: Field) -> Value? {
+// Returns none if there's no fleet, and fails if a peer is at fault.
+pub fn CheckedSite.get_peers(edit self, fields: List<Field>) -> Value? {
+  if @listed.get(fields) is some(kept) { return kept }
+
+  list = (try @peers).list(fields)
+  @listed[fields] = list
+  list
+}
+
+spec fn conformed(given: Value, field: Field) -> Value? {
   values.conform(given, field.type, field.name) catch _ { none }
 }

@@ -94,8 +94,8 @@ pub spec fn Context.statement(self, statement: Statement) -> Progress? {
       output: Output {},
       scope: try defined(@scope, name, try meaning.of(value, @scope)),
     }
-    :assert(condition, _) => if try @holds(condition) { @wrote(Output {}) } else { none }
-    :write(pieces) => @wrote(Output { text: (try @pieces(pieces)) + ['\n'] })
+    :assert(condition, _) => if try holds(condition, @scope) { @wrote(Output {}) } else { none }
+    :write(pieces) => @wrote(Output { text: (try of_pieces(pieces, @scope)) + ['\n'] })
     :include(index) => {
       if index >= min(@includes.size, @included.size) { return none }
       arguments = try meaning.of_bindings(@includes[index].arguments, @scope)
@@ -108,17 +108,17 @@ pub spec fn Context.statement(self, statement: Statement) -> Progress? {
 
 spec fn Context.wrote(self, output: Output) -> Progress { Progress { output, scope: @scope } }
 
-pub spec fn Context.holds(self, condition: Expression) -> Bool? {
-  if meaning.of(condition, @scope) is some(:bool(truth)) { truth } else { none }
+pub spec fn holds(condition: Expression, scope: [Variable]) -> Bool? {
+  if meaning.of(condition, scope) is some(:bool(truth)) { truth } else { none }
 }
 
-pub spec fn Context.pieces(self, pieces: [Piece]) -> [u8]? {
+pub spec fn of_pieces(pieces: [Piece], scope: [Variable]) -> [u8]? {
   piece = pieces.last() else return []
-  done = try @pieces(pieces[..pieces.size - 1])
+  done = try of_pieces(pieces[..pieces.size - 1], scope)
   match piece {
     :plain(text) => done + text.bytes
     :hole(hole) => {
-      value = try meaning.of(hole, @scope)
+      value = try meaning.of(hole, scope)
       text = value.printed() catch _ { return none }
       done + text.bytes
     }
@@ -129,7 +129,7 @@ pub spec fn Context.choose(self, branches: [Branch]) -> Output? {
   decreases (file_count(@included), branches_weight(branches), 0, 0)
 
   branch = branches.first() else return Output {}
-  if branch.condition is some(condition) and not try @holds(condition) {
+  if branch.condition is some(condition) and not try holds(condition, @scope) {
     return @choose(branches[1..])
   }
 

@@ -25,28 +25,21 @@ spec fn leads_to(included: [Frozen<Linked>], name: Text) -> Bool {
   any linked in included { linked.name == name or leads_to(linked.included, name) }
 }
 
-// What each `% site` declares, and the fields of each `% peers`.
-pub data Declarations { site: Set<Field> = Set(), peers: Set<List<Field>> = Set() }
-
-// Returns those of this template, and of all that it leads to.
-pub fn Linked.declarations(self) -> Declarations {
-  var found = Declarations {}, visited = Set<Text>()
-  @collect_declarations(edit found, edit visited)
+// Returns the fields of each `% peers` in this template, and in all that it leads to.
+pub fn Linked.declared_peers(self) -> Set<List<Field>> {
+  var found = Set<List<Field>>(), visited = Set<Text>()
+  @collect_peers(edit found, edit visited)
   found
 }
 
-fn Linked.collect_declarations(self, edit found: Declarations, edit visited: Set<Text>) {
+fn Linked.collect_peers(self, edit found: Set<List<Field>>, edit visited: Set<Text>) {
   if not visited.add(@name) { return }
 
   for input in @template.inputs {
-    match input.origin {
-      :site => _ = found.site.add(input.field())
-      :peers(fields) => _ = found.peers.add(fields)
-      :param => {}
-    }
+    if input.origin is :peers(fields) { _ = found.add(fields) }
   }
 
-  for linked in @included { linked.collect_declarations(edit found, edit visited) }
+  for linked in @included { linked.collect_peers(edit found, edit visited) }
 }
 
 // The reason that a template's file couldn't be read.

@@ -10,7 +10,7 @@ fn outcome(template: Str, others: [(Text, Text)], parts: [(Text, Text)] = []) ->
 
   files = ([("oslo", "others = [\{id = 0}]")] + others).sorted_by(file => file.0[..])
   fleet = Fleet(files.map(((name, text)) => {
-    Member(name, :parsed(sites.parse(Source("{name}.site", text))), linked.declarations().peers)
+    Member(name, :parsed(sites.parse(Source("{name}.site", text))), linked.declared_peers())
   }))
 
   peers = Peers { fleet: Frozen.of(fleet), own_name: "oslo" }
@@ -96,7 +96,7 @@ test "a site pays nothing for the templates that it doesn't reach" {
   template = "spoke\n{detour.template.replace("?", lines)}"
   linked = includes.link("main.fw", Source("main.fw", template), name => Source(name, declaration))
   site = sites.parse(Source("spoke.site", "share id = 1"))
-  declared = linked.declarations().peers
+  declared = linked.declared_peers()
   fleet =
     Frozen.of(Fleet(List.filled_by(60_000, n => Member(n.zero_pad(5), :parsed(site), declared))))
   for member in fleet.members {

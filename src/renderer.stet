@@ -47,8 +47,8 @@ pub fn render(main: Linked, site: Site, peers: Peers?, limits: Limits = Limits {
   claim never uses values.conform except [Frame.receive]
 
   var output = Draft(limits)
-  checked = CheckedSite(site, peers, main)
-  expand(main, checked, [], edit output) catch TooDeep(_) { panic("no block is open yet") }
+  var checked = CheckedSite(site, peers)
+  expand(main, [], edit checked, edit output) catch TooDeep(_) { panic("no block is open yet") }
   if output.text.bytes.all(byte => blank_bytes.has(byte)) {
     fail Problem {
       message: "the configuration from {main.template.source.path} is empty",
@@ -65,7 +65,7 @@ spec fn is_traced(problem: Problem, template: Template, included: [Frozen<Linked
     and every Source.problem returned raised {
       problem.message == raised.message and raised.trace.is_prefix_of(problem.trace)
     }
-    and every Frame.include(frame, include, _, _) failed failure {
+    and every Frame.include(frame, include, _, _, _) failed failure {
       if failure is Problem(_) {
         trail.has_include(problem, frame.template.source.path, include.line)
       }
@@ -77,7 +77,12 @@ spec fn is_untroubled() -> Bool {
   Source.problem never called and Frame.include never failed Problem(_)
 }
 
-fn expand(linked: Linked, checked: CheckedSite, arguments: [(Text, Value)], edit output: Draft) {
+fn expand(
+  linked: Linked,
+  arguments: [(Text, Value)],
+  edit checked: CheckedSite,
+  edit output: Draft,
+) {
   claim if succeeds {
     adds(old output, output, expansion.of(linked, checked.given(), arguments))
   }
@@ -88,22 +93,17 @@ fn expand(linked: Linked, checked: CheckedSite, arguments: [(Text, Value)], edit
     is_untroubled()
   }
 
-  var frame = Frame {
-    template: linked.template,
-    included: linked.included,
-    checked,
-    scope: Scope(),
-  }
+  var frame = Frame { template: linked.template, included: linked.included, scope: Scope() }
 
   for at, input in linked.template.inputs {
     invariant frame.sees(
       expansion.of_inputs(linked.template.inputs[..at], checked.given(), arguments)
     )
 
-    frame.define(input.line, input.name, frame.receive(input, arguments))
+    frame.define(input.line, input.name, frame.receive(input, arguments, edit checked))
   }
 
-  frame.run_block(linked.template.body, edit output)
+  frame.run_block(linked.template.body, edit checked, edit output)
 }
 
 // Whether there's an output that's wanted, and it's just what the draft has gained.
@@ -115,18 +115,13 @@ spec fn adds(before: Draft, after: Draft, wanted: Output?) -> Bool {
 }
 
 // A template that's being expanded, and the variables that it can see.
-type Frame {
-  template: read Template,
-  included: [Frozen<Linked>],
-  checked: read CheckedSite,
-  scope: Scope,
-}
+type Frame { template: read Template, included: [Frozen<Linked>], scope: Scope }
 
-spec fn Frame.context(self) -> Context {
+spec fn Frame.context(self, checked: CheckedSite) -> Context {
   Context {
     includes: @template.includes,
     included: @included,
-    given: @checked.given(),
+    given: checked.given(),
     scope: @variables(),
   }
 }
@@ -143,9 +138,14 @@ spec fn Frame.still_has(self, outer: [meaning.Variable]) -> Bool {
 }
 
 // Returns a declared variable's value, checked against its type.
-fn Frame.receive(self, input: Input, arguments: [(Text, Value)]) -> Value {
+fn Frame.receive(
+  self,
+  input: Input,
+  arguments: [(Text, Value)],
+  edit checked: CheckedSite,
+) -> Value {
   claim if succeeds {
-    expansion.of_input(input, @checked.given(), arguments) is some(wanted)
+    expansion.of_input(input, checked.given(), arguments) is some(wanted)
       and identical(result, wanted)
   }
 
@@ -155,32 +155,32 @@ fn Frame.receive(self, input: Input, arguments: [(Text, Value)]) -> Value {
     is_untroubled()
   }
 
-  if input.origin is :site and @checked.get(input.field()) is some(passed) { return passed }
-
-  value = match input.origin {
+  match input.origin {
     :param => {
       given = arguments.first_where(argument => argument.0 == input.name)
-      (given else panic("linking checked the include's arguments")).1
+      value = (given else panic("linking checked the include's arguments")).1
+      values.conform(value, input.type, input.name) catch Mistake(mistake) {
+        fail @template.source.problem(input.line, mistake.message)
+      }
     }
-    :site => @checked.site.get(input.name) else fail @template.source.problem(
-      input.line,
-      "{@checked.site.path()} doesn't define `{input.name}`",
-    )
-    :peers(fields) => return @receive_peers(input.line, fields)
-  }
+    :site => {
+      found = checked.get(input.field()) catch Mistake(mistake) {
+        definition = checked.site.definition(input.name) else panic("the site has this variable")
+        fail @template.source.problem(input.line, mistake.message).with_step(definition)
+      }
 
-  values.conform(value, input.type, input.name) catch Mistake(mistake) {
-    problem = @template.source.problem(input.line, mistake.message)
-    if input.origin is :param { fail problem }
-    fail problem.with_step(
-      @checked.site.definition(input.name) else panic("the site has this variable")
-    )
+      found else fail @template.source.problem(
+        input.line,
+        "{checked.site.path()} doesn't define `{input.name}`",
+      )
+    }
+    :peers(fields) => @receive_peers(input.line, fields, edit checked)
   }
 }
 
-fn Frame.receive_peers(self, line: Int, fields: List<Field>) -> Value {
+fn Frame.receive_peers(self, line: Int, fields: List<Field>, edit checked: CheckedSite) -> Value {
   claim if succeeds {
-    @checked.peers is some(known) and identical(known.wanted(fields), some(result))
+    checked.peers is some(known) and identical(known.wanted(fields), some(result))
   }
 
   claim if fails Problem(problem) {
@@ -189,24 +189,23 @@ fn Frame.receive_peers(self, line: Int, fields: List<Field>) -> Value {
     is_untroubled()
   }
 
-  if @checked.get_peers(fields) is some(listed) { return listed }
-
-  peers = @checked.peers else fail @template.source.problem(
-    line,
-    "this template needs the other sites, so give their folder with --fleet",
-  )
-
-  peers.list(fields) catch Fault(fault) {
+  listed = checked.get_peers(fields) catch Fault(fault) {
     problem = @template.source.problem(line, fault.message)
     fail if fault.step is some(step) { problem.with_step(step) } else { problem }
   }
+
+  listed else fail @template.source.problem(
+    line,
+    "this template needs the other sites, so give their folder with --fleet",
+  )
 }
 
-fn Frame.run_block(edit self, body: [Statement], edit output: Draft) {
+fn Frame.run_block(edit self, body: [Statement], edit checked: CheckedSite, edit output: Draft) {
+  from constants
   max_depth expressions.max_nesting
   claim if succeeds { @sees(old @variables()) }
   claim if succeeds {
-    (old @context()).block(body) is some(done) and adds(old output, output, done.output)
+    (old @context(checked)).block(body) is some(done) and adds(old output, output, done.output)
   }
 
   claim if fails Problem(problem) {
@@ -219,11 +218,11 @@ fn Frame.run_block(edit self, body: [Statement], edit output: Draft) {
   for at, statement in body {
     // A statement only adds variables, which is why forgetting the newest ends the block's scope.
     invariant @still_has(old @variables())
-    invariant (old @context()).block(body[..at]) is some(done)
+    invariant (old @context(checked)).block(body[..at]) is some(done)
       and adds(old output, output, done.output)
       and @sees(done.scope)
 
-    @run(statement, edit output) catch e {
+    @run(statement, edit checked, edit output) catch e {
       match e {
         Problem(problem) => fail problem
         Miscalculation(mistake) => fail @locate(statement.line, mistake)
@@ -236,10 +235,11 @@ fn Frame.run_block(edit self, body: [Statement], edit output: Draft) {
   @forget_after(outer_size)
 }
 
-fn Frame.run(edit self, statement: Statement, edit output: Draft) {
+fn Frame.run(edit self, statement: Statement, edit checked: CheckedSite, edit output: Draft) {
+  from constants
   claim if succeeds { @still_has(old @variables()) }
   claim if succeeds {
-    (old @context()).statement(statement) is some(done)
+    (old @context(checked)).statement(statement) is some(done)
       and adds(old output, output, done.output)
       and @sees(done.scope)
   }
@@ -256,13 +256,20 @@ fn Frame.run(edit self, statement: Statement, edit output: Draft) {
     :assert(condition, message) => if not @holds(condition) {
       fail evaluator.explain(Mistake { message }, condition, @scope)
     }
-    :include(index) => @include(@template.includes[index], @included[index], edit output)
-    :repeat(header, body) => @repeat(statement.line, header, body, edit output)
-    :choose(branches) => @choose(branches, edit output)
+    :include(index) =>
+      @include(@template.includes[index], @included[index], edit checked, edit output)
+    :repeat(header, body) => @repeat(statement.line, header, body, edit checked, edit output)
+    :choose(branches) => @choose(branches, edit checked, edit output)
   }
 }
 
-fn Frame.include(self, include: Include, linked: Linked, edit output: Draft) {
+fn Frame.include(
+  self,
+  include: Include,
+  linked: Linked,
+  edit checked: CheckedSite,
+  edit output: Draft,
+) {
   proved require any at, each in @included {
     @template.includes.get(at) is some(own)
       and own.line == include.line
@@ -275,7 +282,7 @@ fn Frame.include(self, include: Include, linked: Linked, edit output: Draft) {
 
   claim if succeeds {
     meaning.of_bindings(include.arguments, @variables()) is some(given)
-      and adds(old output, output, expansion.of(linked, @checked.given(), given))
+      and adds(old output, output, expansion.of(linked, checked.given(), given))
   }
 
   claim if fails Problem(problem) {
@@ -285,15 +292,19 @@ fn Frame.include(self, include: Include, linked: Linked, edit output: Draft) {
   }
 
   arguments = include.arguments.map(given => (given.name, evaluate(given.value, @scope)))
-  expand(linked, @checked, arguments, edit output) catch Problem(problem) {
+  expand(linked, arguments, edit checked, edit output) catch Problem(problem) {
     variables = arguments.map(((name, value)) => value.assigned_to(name))
     fail problem.with_step(@template.source.step(:included_from, include.line, variables))
   }
 }
 
-fn Frame.choose(edit self, branches: [Branch], edit output: Draft) {
+fn Frame.choose(edit self, branches: [Branch], edit checked: CheckedSite, edit output: Draft) {
+  from constants
   claim if succeeds { @sees(old @variables()) }
-  claim if succeeds { adds(old output, output, (old @context()).choose(branches)) }
+  claim if succeeds {
+    adds(old output, output, (old @context(checked)).choose(branches))
+  }
+
   claim if fails Problem(problem) {
     is_traced(problem, @template, @included)
   } else {
@@ -301,9 +312,9 @@ fn Frame.choose(edit self, branches: [Branch], edit output: Draft) {
   }
 
   for at, branch in branches {
-    invariant @context().choose(branches[at..]) == @context().choose(branches)
+    invariant @context(checked).choose(branches[at..]) == @context(checked).choose(branches)
 
-    if @is_taken(branch) { return @run_block(branch.body, edit output) }
+    if @is_taken(branch) { return @run_block(branch.body, edit checked, edit output) }
   }
 }
 
@@ -313,13 +324,21 @@ fn Frame.is_taken(self, branch: Branch) -> Bool {
 }
 
 fn Frame.holds(self, condition: Expression) -> Bool {
-  claim if succeeds { @context().holds(condition) == result }
+  claim if succeeds { expansion.holds(condition, @variables()) == result }
 
   evaluate_as(condition, @scope, value => value.as_bool("a condition"))
 }
 
-fn Frame.repeat(edit self, line: Int, header: Loop, body: [Statement], edit output: Draft) {
-  spec outer = old @context()
+fn Frame.repeat(
+  edit self,
+  line: Int,
+  header: Loop,
+  body: [Statement],
+  edit checked: CheckedSite,
+  edit output: Draft,
+) {
+  from constants
+  spec outer = old @context(checked)
   claim if succeeds {
     @sees(outer.scope) and adds(old output, output, outer.repeat(header, body))
   }
@@ -337,7 +356,7 @@ fn Frame.repeat(edit self, line: Int, header: Loop, body: [Statement], edit outp
         invariant @sees(outer.scope)
         invariant adds(old output, output, outer.over_items(header, body, items[..count]))
 
-        @run_turn(line, header, count, item, body, edit output)
+        @run_turn(line, header, count, item, body, edit checked, edit output)
       }
     }
     :numbers(start, end) => {
@@ -347,7 +366,7 @@ fn Frame.repeat(edit self, line: Int, header: Loop, body: [Statement], edit outp
         invariant @sees(outer.scope)
         invariant adds(old output, output, outer.over_numbers(header, body, first, number - 1))
 
-        @run_turn(line, header, number - first, :number(number), body, edit output)
+        @run_turn(line, header, number - first, :number(number), body, edit checked, edit output)
       }
     }
   }
@@ -360,11 +379,13 @@ fn Frame.run_turn(
   count: Int,
   item: Value,
   body: [Statement],
+  edit checked: CheckedSite,
   edit output: Draft,
 ) {
+  from constants
   claim if succeeds { @sees(old @variables()) }
   claim if succeeds {
-    adds(old output, output, (old @context()).turn(header, body, count, item))
+    adds(old output, output, (old @context(checked)).turn(header, body, count, item))
   }
 
   claim if fails Problem(problem) {
@@ -377,7 +398,7 @@ fn Frame.run_turn(
   outer_size = @scope.size
   if header.counter is some(counter) { @define(line, counter, :number(count)) }
   @define(line, header.item, item)
-  @run_block(body, edit output) catch Problem(problem) {
+  @run_block(body, edit checked, edit output) catch Problem(problem) {
     fail problem.with_step(@template.source.step(:in_loop, line, [item.assigned_to(header.item)]))
   }
 
@@ -386,12 +407,12 @@ fn Frame.run_turn(
 
 fn Frame.write(self, pieces: [Piece], edit output: Draft) {
   claim if succeeds {
-    @context().pieces(pieces) is some(text)
+    expansion.of_pieces(pieces, @variables()) is some(text)
       and adds(old output, output, Output { text: text + ['\n'] })
   }
 
   for at, piece in pieces {
-    invariant @context().pieces(pieces[..at]) is some(text)
+    invariant expansion.of_pieces(pieces[..at], @variables()) is some(text)
       and (output.is_cut or adds(old output, output, Output { text }))
 
     match piece {

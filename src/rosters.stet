@@ -125,7 +125,7 @@ pub fn Roster.read(self, template: Linked) -> Fleet {
     and every at, entry in @entries { result.members[at].name == entry.name }
   claim io.read_text.calls.size == @entries.size
 
-  declared = template.declarations().peers
+  declared = template.declared_peers()
   Fleet(@entries.map(entry => Member(entry.name, entry.read(), declared)))
 }
 
