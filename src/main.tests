@@ -3,6 +3,7 @@ import server/scenarios {
   CommandResult, check_all_or_nothing, check_concurrent, read_file, run_command, start_command,
   write_file,
 }
+import system
 
 const main_template = `
   % site lan: prefix
@@ -947,6 +948,53 @@ test "a NUL anywhere in any file is refused just as a byte that isn't UTF-8 is" 
     write_file(name, "{text[..at]}\0{text[at..]}")
     expect run_command(command) == CommandResult { exit_code: 1, stderr }
     expect read_file("o/a.conf") == "key north q\npeer south\n"
+  })
+}
+
+const hub: List<(Text, Text)> = [
+  (
+    "main.fw",
+    "% site hub: bool\nhello\n% if hub\n% include \"vpn.fw\"\n% end\n% include \"acl.fw\"\n",
+  ),
+  (
+    "vpn.fw",
+    "% peers o: [\{site: text, gw: address}]\n% for p in o\ntunnel to-\{\{ p.site }} \{\{ p.gw }}\n% end\n",
+  ),
+  ("acl.fw", "% peers o: [\{gw: address}]\n% for p in o\npermit \{\{ p.gw }}\n% end\n"),
+  ("f/a.site", "hub = true\nshare gw = 100.64.0.1\n"),
+  ("f/lima.site", "hub = false\nshare gw = 100.64.0.5\n"),
+]
+
+// Adds a third site to the hub's fleet, with these bytes for its name.
+fn with_spoke(name: [u8], scene: fn()) {
+  with_files(hub, () => {
+    write_file("f/{system.decode_file_name(name)}.site", "share gw = 100.64.0.6\n")
+    scene()
+  })
+}
+
+test "a peer's name that isn't UTF-8 fails the sites that declare `site`" with scenarios {
+  with_spoke(concat(["z", [u8(0xfc)], "rich"]), () => {
+    expect_refused("f/a.site --fleet f", "fwx: site a: peer z")
+    expect run_command("print main.fw f/a.site --fleet f").stderr
+      .contains("rich.site isn't UTF-8\n  at vpn.fw:1: ")
+    expect run_command("print main.fw f/lima.site --fleet f")
+      == CommandResult { stdout: "hello\npermit 100.64.0.1\npermit 100.64.0.6\n" }
+  })
+}
+
+test "one in UTF-8 is given as it is" with scenarios {
+  with_spoke("zürich", () => {
+    expect run_command("print main.fw f/a.site --fleet f") == CommandResult {
+      stdout: """
+        hello
+        tunnel to-lima 100.64.0.5
+        tunnel to-zürich 100.64.0.6
+        permit 100.64.0.5
+        permit 100.64.0.6
+
+        """,
+    }
   })
 }
 

@@ -98,5 +98,14 @@ expect_text err 'site lost: fleet/lost.site: no such file or folder'
 expect_text err '1 of 2 sites failed'
 expect_exit 2 "$PROGRAM" check main.fw lost.site --fleet fleet
 
+# A peer that's named in Latin-1 gets no made-up name.
+mkdir latin earlier
+touch latin/oslo.site "$(printf 'latin/z\374rich.site')"
+printf '%s\n' '% peers o: [{site: text}]' 'to-{{ o[0].site }}' > names.fw
+echo earlier > earlier/oslo.conf
+expect_exit 1 "$PROGRAM" write names.fw latin/oslo.site --fleet latin --out earlier
+expect_text err "rich.site isn't UTF-8"
+echo earlier | diff - earlier/oslo.conf
+
 expect_exit 0 "$PROGRAM" --help
 expect_text out usage
