@@ -998,6 +998,29 @@ test "one in UTF-8 is given as it is" with scenarios {
   })
 }
 
+type NamePart = char(Char) | high_byte(u8) | stand_in(u8)
+type NameParts = List<NamePart> where it.size <= 3
+
+table NamePart.bytes(self) -> List<u8> {
+  :char(char)      => copy "{char}".replace("/", "").replace("\0", "").bytes
+  :high_byte(byte) => [byte | 0x80]
+  // This is valid UTF-8, but it's also how a listing writes a byte that isn't.
+  :stand_in(byte)  => [0xf4, 0x8f, 0xbb, 0x80 + byte % 0x40]
+}
+
+test "a peer's name comes through byte for byte, or not at all" (parts: NameParts) with scenarios {
+  name = concat(["z", parts.flat_map(part => part.bytes())])
+  with_spoke(name, () => {
+    outcome = run_command("print main.fw f/a.site --fleet f")
+    if name.utf8() is some(text) and not text.has('\n') and not text.has('\r') {
+      expect outcome.exit_code == 0 and outcome.stdout.contains("\ntunnel to-{text} 100.64.0.6\n")
+    } else {
+      expect outcome.exit_code == 1 and outcome.stdout == ""
+      expect outcome.stderr.contains("UTF-8") == (name.utf8() is none)
+    }
+  })
+}
+
 const example = embed "../example/"
 const readme: Str = embed "../README.md"
 

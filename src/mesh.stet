@@ -1,4 +1,5 @@
 // What a site's list of peers has to be, as a definition for claims. None of it is built or run.
+import system
 import ./evaluator { Scope }
 import ./peers { File, Fleet, Member }
 import ./values { Field, Value }
@@ -36,9 +37,11 @@ pub spec fn record_of(peer: Peer, fields: List<Field>) -> Value? {
   peers.record_of(peer.name, try peer.shared, fields) catch _ { none }
 }
 
+// `name` is as the folder's listing has it. What's offered has the very bytes of the file's name.
 pub spec fn offered(name: Text, shared: Scope, field: Text) -> Value? {
   if field != "site" { return shared.get(field) }
-  if name.has('\n') or name.has('\r') { none } else { Value.text(name) }
+  text = try system.raw_name_bytes(name).utf8()
+  if text.has('\n') or text.has('\r') { none } else { Value.text(text) }
 }
 
 // No office is cut off, and none gets two tunnels or one to itself.
