@@ -23,6 +23,7 @@
 16. Prefixes that follow one another by `.next` never share an address.
 17. A file whose name ends in `.site` is never expanded as a template.
 18. No configuration that's printed or saved has a NUL byte.
+19. No configuration has a peer's name that isn't that peer's.
 
 ## Other rules
 - Counting is from 0, so in 10.4.0.0/16 the spec's "third" /24 is `subnet(24, 2)`, and `address(10)` is 10.4.0.10.
@@ -55,4 +56,5 @@
 - A wrong fleet is reported before a broken template. Reports give a fleet's file by its path through `--fleet`, however the command line wrote it.
 - With `--fleet`, a template or an include that's one of the fleet's files is refused, with exit code 2, since it would give out that site's private variables. Any other include whose name ends in `.site` gives exit code 1, even if there's no such file.
 - Of a peer's faults, an error in its file is reported first, and then the first declared field that's wrong. A variable that's defined but not shared is reported by its line number, and the line isn't quoted.
-- A peer's name is text, so declaring `site` with another type is an error for any site that has a peer. So is declaring it when a peer's name has a line break, which would add a line to the configuration.
+- A peer's name is text, so declaring `site` with another type is an error for any site that has a peer. So is declaring it when a peer's name has a line break, which would add a line to the configuration, or isn't UTF-8.
+- In the order of peers, a byte of a name that isn't UTF-8 comes after any ordinary character.

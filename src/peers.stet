@@ -1,5 +1,6 @@
 // The fleet's site files, as they were read at the start of the run, and what each site sees of
 // the others.
+import system
 import ./evaluator { Scope }
 import ./mesh
 import ./problems { Problem, Step }
@@ -122,7 +123,11 @@ fn Member.fault(self, cause: Fault) -> Fault {
 }
 
 // Why a peer can't give a declared field.
-type Unmet = not_shared(field: Text) | wrong_type(field: Text, Mistake) | line_break_in_name
+type Unmet =
+  | not_shared(field: Text)
+  | wrong_type(field: Text, Mistake)
+  | name_not_utf8
+  | line_break_in_name
 
 // This gets none of the peer's private variables, so it can't pass one on.
 pub fn record_of(name: Text, shared: Scope, fields: List<Field>) -> Value {
@@ -146,9 +151,13 @@ pub fn record_of(name: Text, shared: Scope, fields: List<Field>) -> Value {
 
 fn field_of(name: Text, shared: Scope, field: Field) -> Value {
   given: Value = if field.name == name_field {
+    // A listing has private-use characters in place of some bytes, and they aren't the peer's name.
+    bytes = system.raw_name_bytes(name)
+    text = bytes.utf8() else fail Unmet.name_not_utf8
+
     // No text holds a line break, so that a value can't add a line to a configuration.
-    if name.has('\n') or name.has('\r') { fail Unmet.line_break_in_name }
-    :text(name)
+    if text.has('\n') or text.has('\r') { fail Unmet.line_break_in_name }
+    :text(text)
   } else {
     shared.get(field.name) else fail Unmet.not_shared(field.name)
   }
@@ -169,6 +178,7 @@ fn explain(unmet: Unmet, site: Site) -> Fault {
       message: "{mistake.message}, from the name of {site.path()}",
     }
     :wrong_type(field, mistake) => Fault { message: mistake.message, step: site.definition(field) }
+    :name_not_utf8 => Fault { message: "the name of {site.path()} isn't UTF-8" }
     :line_break_in_name => Fault { message: "the name of {site.path()} has a line break" }
   }
 }
