@@ -1,8 +1,7 @@
 # Notes
 
 ## Open questions
-- Should `.next` ever leave the parent prefix? Its ticket sets no bound, so by its words the /24 after the last one in 10.4.0.0/16 is 10.5.0.0/24, which may be another office's. SPEC.md and rule 1 forbid that, so it's an error.
-- Should a prefix that's simply written down have a `.next`? It has no parent to stay inside, and `lan.next(24)` is always next door, so it's an error, as adding to a written address is. A plan has to start from `.subnet`, as the ticket's does.
+None.
 
 ## Rules that must always hold
 1. A subnet or an address that I calculate is the one that I asked for, and lies inside its parent prefix. If it wouldn't, I get an error, and never a value that has wrapped around or spilled next door.
