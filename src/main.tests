@@ -20,22 +20,20 @@ const tiny_report = """
 
   """
 
-fn with_tool(scene: fn()) {
-  scenarios.run(
-    main,
-    autostart: false,
-    files: [
-      ("t/main.fw", main_template),
-      ("s/oslo.site", "lan = 10.4.0.0/16"),
-      ("s/lima.site", "lan = 10.5.0.0/16"),
-      ("s/tiny.site", "lan = 10.9.0.0/23"),
-    ],
-    scene,
-  )
+// The third site's LAN is too small for the template.
+const three_sites: List<(Text, Text)> = [
+  ("t/main.fw", main_template),
+  ("s/oslo.site", "lan = 10.4.0.0/16"),
+  ("s/lima.site", "lan = 10.5.0.0/16"),
+  ("s/tiny.site", "lan = 10.9.0.0/23"),
+]
+
+fn with_files(files: [(Text, Text)], scene: fn()) {
+  scenarios.run(main, autostart: false, files: files.map(file => (file.0[..], file.1.bytes)), scene)
 }
 
 test "print gives a whole configuration, or none of it" with scenarios {
-  with_tool(() => {
+  with_files(three_sites, () => {
     expect run_command("print t/main.fw s/oslo.site")
       == CommandResult { stdout: oslo_configuration }
     expect run_command("print t/main.fw s/tiny.site")
@@ -44,7 +42,7 @@ test "print gives a whole configuration, or none of it" with scenarios {
 }
 
 test "check reports every site that has an error" with scenarios {
-  with_tool(() => {
+  with_files(three_sites, () => {
     expect run_command("check t/main.fw s/oslo.site s/lima.site") == CommandResult {}
 
     missing = "fwx: site gone: s/gone.site: no such file or folder\n"
@@ -54,7 +52,7 @@ test "check reports every site that has an error" with scenarios {
 }
 
 test "write saves each good site, and nothing for one with an error" with scenarios {
-  with_tool(() => {
+  with_files(three_sites, () => {
     expect run_command("write t/main.fw s/oslo.site s/tiny.site s/lima.site --out o/new")
       == CommandResult { exit_code: 1, stderr: "{tiny_report}fwx: 1 of 3 sites failed\n" }
     expect read_file("o/new/oslo.conf") == oslo_configuration
@@ -64,7 +62,7 @@ test "write saves each good site, and nothing for one with an error" with scenar
 }
 
 test "a site with an error keeps its earlier file, with a warning" with scenarios {
-  with_tool(() => {
+  with_files(three_sites, () => {
     write_file("o/tiny.conf", "earlier")
     write_file("o/oslo.conf", "earlier")
     warning = "fwx: site tiny: o/tiny.conf wasn't updated, and may be out of date\n"
@@ -80,7 +78,7 @@ fn empty_report(site: Str) -> Text {
 }
 
 test "an emptied template is each site's error" with scenarios {
-  with_tool(() => {
+  with_files(three_sites, () => {
     write_file("t/main.fw", "")
     write_file("o/oslo.conf", "earlier")
     expect run_command("print t/main.fw s/oslo.site")
@@ -98,7 +96,7 @@ test "an emptied template is each site's error" with scenarios {
 }
 
 test "a site with only a blank line keeps its file, and the others get theirs" with scenarios {
-  with_tool(() => {
+  with_files(three_sites, () => {
     write_file(
       "t/main.fw",
       `
@@ -123,7 +121,7 @@ test "a site with only a blank line keeps its file, and the others get theirs" w
 
 test "two sites can't share an output file" with scenarios {
   name = each("oslo", "Oslo")
-  with_tool(() => {
+  with_files(three_sites, () => {
     write_file("b/{name}.site", "lan = 10.6.0.0/16")
     report = "fwx: s/oslo.site and b/{name}.site are both the site {name}, so nothing was saved\n"
     expect run_command("write t/main.fw s/oslo.site b/{name}.site -o o")
@@ -134,7 +132,7 @@ test "two sites can't share an output file" with scenarios {
 
 test "an output never replaces an input" with scenarios {
   files = each("t/oslo.conf s/oslo.site", "t/top.fw s/oslo.site")
-  with_tool(() => {
+  with_files(three_sites, () => {
     write_file("t/top.fw", `% include "oslo.conf"`)
     write_file("t/oslo.conf", "# mine")
     report = "fwx: t/oslo.conf is a template or a site file, so nothing was saved\n"
@@ -145,7 +143,7 @@ test "an output never replaces an input" with scenarios {
 
 test "leaving out the template is a wrong command line" with scenarios {
   command = each("write -o o", "check", "print")
-  with_tool(() => {
+  with_files(three_sites, () => {
     write_file("o/oslo.conf", "earlier")
     report = "fwx: s/lima.site is a site file, but the template has to come first\n"
     expect run_command("{command} s/lima.site s/oslo.site")
@@ -159,7 +157,7 @@ fn misnamed_report(file: Str) -> Text {
 }
 
 test "a site file of another name can't pass for the template" with scenarios {
-  with_tool(() => {
+  with_files(three_sites, () => {
     write_file("a.vars", "lan = 10.4.0.0/16\n")
     write_file("b.vars", "lan = 10.5.0.0/16\n")
     expect run_command("write a.vars b.vars --out out")
@@ -173,7 +171,7 @@ test "write and check name the first misnamed site, before they read anything" w
   template = each("t/main.fw", "t/gone.fw", "s/lima.site")
   name = each("b", "b.SITE", "b.Site", "b.site.bak", "bsite", "b.site/c")
   sites = each("{name} c.vars s/oslo.site", "s/oslo.site s/gone.site {name}")
-  with_tool(() => {
+  with_files(three_sites, () => {
     write_file(name, "lan = 10.6.0.0/16")
     expect run_command("{command} {template} {sites}")
       == CommandResult { exit_code: 2, stderr: misnamed_report(name) }
@@ -182,7 +180,7 @@ test "write and check name the first misnamed site, before they read anything" w
 }
 
 test "print takes a site file of any name" with scenarios {
-  with_tool(() => {
+  with_files(three_sites, () => {
     write_file("oslo.vars", "lan = 10.4.0.0/16")
     expect run_command("print t/main.fw oslo.vars") == CommandResult { stdout: oslo_configuration }
   })
@@ -192,7 +190,7 @@ const operands: List<Text> = ["", "t/main.fw", "s/oslo.site", "s/lima.site", "s/
 
 test "with files left out or in any order, a site only gets its own configuration" with scenarios {
   files = [each(operands), each(operands), each(operands)].filter(file => file != "").join(" ")
-  with_tool(() => {
+  with_files(three_sites, () => {
     write_file("s/new.site", "")
     write_file("o/oslo.conf", oslo_configuration)
     _ = run_command("write -o o {files}")
@@ -202,7 +200,7 @@ test "with files left out or in any order, a site only gets its own configuratio
 }
 
 test "a file that can't be saved doesn't stop the others" with scenarios {
-  with_tool(() => {
+  with_files(three_sites, () => {
     write_file("o/oslo.conf/in the way", "")
     outcome = run_command("write t/main.fw s/oslo.site s/tiny.site s/lima.site -o o")
     expect outcome.exit_code == 3
@@ -213,7 +211,7 @@ test "a file that can't be saved doesn't stop the others" with scenarios {
 }
 
 test "after a crash or a failing disk, a configuration is the old one or the new" with scenarios {
-  with_tool(() => {
+  with_files(three_sites, () => {
     expect run_command("write t/main.fw s/oslo.site -o o") == CommandResult {}
     write_file("t/next.fw", "another configuration\n".repeat(500))
     check_all_or_nothing("write t/next.fw s/oslo.site -o o")
@@ -221,14 +219,14 @@ test "after a crash or a failing disk, a configuration is the old one or the new
 }
 
 test "two runs at once leave one of their configurations" with scenarios {
-  with_tool(() => {
+  with_files(three_sites, () => {
     write_file("t/next.fw", "another configuration")
     check_concurrent("write t/main.fw s/oslo.site -o o", "write t/next.fw s/oslo.site -o o")
   })
 }
 
 test "a site doesn't see the variables of the one before it" with scenarios {
-  with_tool(() => {
+  with_files(three_sites, () => {
     write_file("s/empty.site", "")
     outcome = run_command("check t/main.fw s/oslo.site s/empty.site")
     expect outcome.stderr.starts_with("fwx: site empty: s/empty.site doesn't define `lan`")
@@ -238,14 +236,14 @@ test "a site doesn't see the variables of the one before it" with scenarios {
 test "the exit code shows an error, wherever its site comes" with scenarios {
   command = each("check", "write -o o")
   sites = each("s/tiny.site s/oslo.site s/lima.site", "s/oslo.site s/lima.site s/tiny.site")
-  with_tool(() => {
+  with_files(three_sites, () => {
     expect run_command("{command} t/main.fw {sites}")
       == CommandResult { exit_code: 1, stderr: "{tiny_report}fwx: 1 of 3 sites failed\n" }
   })
 }
 
 test "a broken template is reported once" with scenarios {
-  with_tool(() => {
+  with_files(three_sites, () => {
     write_file("t/main.fw", "% let")
     report = """
       fwx: expected a name here
@@ -260,7 +258,7 @@ test "a broken template is reported once" with scenarios {
 }
 
 test "includes are found from the main template's folder" with scenarios {
-  with_tool(() => {
+  with_files(three_sites, () => {
     write_file("t/top.fw", `% include "parts/a.fw"`)
     write_file("t/parts/a.fw", "\n% include \"main.fw\"")
     expect run_command("print t/top.fw s/oslo.site")
@@ -290,7 +288,7 @@ test "an include can't leave that folder, or come back under another name" with 
     ("gone.fw", "t/gone.fw: no such file or folder"),
   )
 
-  with_tool(() => {
+  with_files(three_sites, () => {
     write_file("t/top.fw", "% include \"{name}\"")
     outcome = run_command("print t/top.fw s/oslo.site")
     expect outcome.exit_code == 1 and outcome.stdout == ""
@@ -299,7 +297,7 @@ test "an include can't leave that folder, or come back under another name" with 
 }
 
 test "a wrong command line exits with 2" with scenarios {
-  with_tool(() => {
+  with_files(three_sites, () => {
     expect run_command("check t/main.fw").exit_code == 2
     expect run_command("print t/main.fw s/oslo.site s/lima.site").exit_code == 2
     expect run_command("--help").stdout.contains("usage")
@@ -307,7 +305,7 @@ test "a wrong command line exits with 2" with scenarios {
 }
 
 test "output that can't be delivered exits with 3" with scenarios {
-  with_tool(() => {
+  with_files(three_sites, () => {
     process = start_command("print t/main.fw s/oslo.site")
     process.close_output()
     expect process.wait_for_exit(1m) == 3
@@ -319,14 +317,14 @@ const commands: List<Text> = ["print", "check", "write -o o"]
 test "a site of the fleet may be named by any path" with scenarios {
   site = each("s/oslo.site", "./s//oslo.site", "t/../s/oslo.site")
   folder = each("s", "s/", "./t/../s/.")
-  with_tool(() => {
+  with_files(three_sites, () => {
     expect run_command("print t/main.fw {site} --fleet {folder}")
       == CommandResult { stdout: oslo_configuration }
   })
 }
 
 test "only the sites on the command line are expanded" with scenarios {
-  with_tool(() => {
+  with_files(three_sites, () => {
     write_file("s/broken.site", "lan =")
     expect run_command("write t/main.fw s/oslo.site --fleet s -o o") == CommandResult {}
     expect read_file("o/oslo.conf") == oslo_configuration and read_file("o/lima.conf") is none
@@ -348,7 +346,7 @@ test "a wrong fleet exits with 2, and gives no output" with scenarios {
     ("d/oslo.site --fleet d/", "d/RIO.site and d/rio.site are both the site rio"),
   )
 
-  with_tool(() => {
+  with_files(three_sites, () => {
     for name in ["s/.old", "d/oslo", "d/rio", "d/RIO"] {
       write_file("{name}.site", "lan = 10.4.0.0/16")
     }
@@ -360,7 +358,7 @@ test "a wrong fleet exits with 2, and gives no output" with scenarios {
 }
 
 test "one site from outside the fleet stops them all" with scenarios {
-  with_tool(() => {
+  with_files(three_sites, () => {
     write_file("d/lima.site", "lan = 10.5.0.0/16")
     expect run_command("write t/main.fw s/oslo.site d/lima.site --fleet s -o o").exit_code == 2
     expect read_file("o/oslo.conf") is none
@@ -369,18 +367,11 @@ test "one site from outside the fleet stops them all" with scenarios {
 
 test "a template can't give out one of the fleet's files" with scenarios {
   command = each(commands)
-  with_tool(() => {
+  with_files(three_sites, () => {
     write_file("top.fw", `% include "s/lima.site"`)
     report = "fwx: s/lima.site is in the fleet, so it can't be a template\n"
     expect run_command("{command} top.fw s/oslo.site --fleet s")
       == CommandResult { exit_code: 2, stderr: report }
-  })
-}
-
-fn with_files(files: [(Text, Text)], scene: fn()) {
-  scenarios.run(main, autostart: false, () => {
-    for (name, text) in files { write_file(name, text) }
-    scene()
   })
 }
 
@@ -1025,7 +1016,7 @@ const example = embed "../example/"
 const readme: Str = embed "../README.md"
 
 test "the example gives what the README says" with scenarios {
-  with_tool(() => {
+  with_files([], () => {
     for (name, contents) in example { write_file(name, contents) }
     outcome = run_command("write templates/main.fw sites/lima.site sites/oslo.site --out configs")
     expect outcome.exit_code == 1 and outcome.stderr.starts_with("fwx: site lima: subnet 20")
@@ -1059,7 +1050,7 @@ fn is_in_readme(text: Str) -> Bool {
 expect is_in_readme(plan)
 
 test "so does the example of a mesh" with scenarios {
-  with_tool(() => {
+  with_files([], () => {
     for (name, contents) in example { write_file(name, contents) }
     for name in ["mesh/vpn.fw", "mesh/offices/oslo.site"] {
       expect read_file(name) is some(text) and is_in_readme(text)
