@@ -56,7 +56,7 @@ test "addresses compare by their place, whatever their parents" {
   expect answer("10.4.1.0 - start") == "256"
 }
 
-test "so do prefixes" {
+test "prefixes compare by their place, whatever their parents" {
   one = each("10.4.2.0/24", "lan.subnet(24, 2)", "lan.subnet(22, 0).subnet(24, 2)")
   other = each("10.4.2.0/24", "lan.subnet(24, 2)")
   expect answer("[{one} == {other}, {one} != {other}, [{one}].contains({other})]")

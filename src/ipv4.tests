@@ -70,7 +70,7 @@ test "prefixes agree with the standard library's networks" (
   expect one.wildcard().position == one.netmask().position ^ 0xffff_ffff
 }
 
-// The ticket's rule, by trying each of the parent's addresses in turn.
+// Finds the first prefix of this length after `earlier`, by trying each of the parent's addresses.
 fn modeled_next(parent: Prefix, earlier: Prefix, length: Length) -> Prefix? {
   for position in earlier.last_address().position + 1..=parent.last_address().position {
     found = Prefix.around(Address.at(position), length)

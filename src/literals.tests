@@ -20,7 +20,7 @@ test "an address with a length isn't taken for a prefix" {
     == "10.4.0.1/16 isn't a prefix: 10.4.0.1 is an address inside 10.4.0.0/16"
 }
 
-test "one stray bit is enough for that, at any length" {
+test "an address with one stray bit isn't a prefix, at any length" {
   length = each(0..32)
   address = Address.at(1 << each(0..32 - length))
   expect literal("{address}/{length}")

@@ -275,7 +275,8 @@ test "includes are found from the main template's folder" with scenarios {
   })
 }
 
-test "an include can't leave that folder, or come back under another name" with scenarios {
+test "an include can't leave the template's folder, or come back under another name"
+    with scenarios {
   bad_path = "an include's path starts in the main template's folder, and has no `.` or `..`"
   (name, message) = each(
     ("../s/oslo.site", "../s/oslo.site {site_refusal}"),
@@ -357,7 +358,7 @@ test "a wrong fleet exits with 2, and gives no output" with scenarios {
   })
 }
 
-test "one site from outside the fleet stops them all" with scenarios {
+test "one site from outside the fleet stops every site" with scenarios {
   with_files(three_sites, () => {
     write_file("d/lima.site", "lan = 10.5.0.0/16")
     expect run_command("write t/main.fw s/oslo.site d/lima.site --fleet s -o o").exit_code == 2
@@ -382,18 +383,28 @@ const tunnels = `
   % end
   `
 
+const mesh_template = `
+  % site lan: prefix
+  % site share: number
+  local {{ lan }} share {{ share }}
+  % include "vpn.fw"
+
+  `
+
+const rio_site = `
+  wan = 198.51.100.8/30
+  share lan = 10.6.0.0/16
+  share gateway = wan.address(1)
+  share extra = [1, 2]
+
+  `
+
 const mesh: List<(Text, Text)> = [
-  (
-    "main.fw",
-    "% site lan: prefix\n% site share: number\nlocal \{\{ lan }} share \{\{ share }}\n% include \"vpn.fw\"\n",
-  ),
+  ("main.fw", mesh_template),
   ("vpn.fw", tunnels),
   ("sites/oslo.site", "share lan = 10.4.0.0/16\nshare gateway = lan.address(1)\nshare = 3\n"),
   ("sites/rio-2.site", "share lan = 10.7.0.0/16\nshare gateway = lan.first\n"),
-  (
-    "sites/rio.site",
-    "wan = 198.51.100.8/30\nshare lan = 10.6.0.0/16\nshare gateway = wan.address(1)\nshare extra = [1, 2]\n",
-  ),
+  ("sites/rio.site", rio_site),
   (
     "sites/Zug.site",
     "share lan =\n  (10.0.0.0/8).subnet(16, 9)\nshare gateway = 10.9.0.5.within(lan)\n",
@@ -434,12 +445,27 @@ test "a template that has peers needs a fleet" with scenarios {
 }
 
 test "a peer's error only fails the sites that reach their peers" with scenarios {
+  template = `
+    % site lan: prefix
+    % site vpn: bool
+    local {{ lan }}
+    % if vpn
+    % include "vpn.fw"
+    % end
+
+    `
+
+  routes = `
+    % peers others: [{lan: prefix}]
+    % for p in others
+    route {{ p.lan }}
+    % end
+
+    `
+
   files: List<(Text, Text)> = [
-    (
-      "main.fw",
-      "% site lan: prefix\n% site vpn: bool\nlocal \{\{ lan }}\n% if vpn\n% include \"vpn.fw\"\n% end\n",
-    ),
-    ("vpn.fw", "% peers others: [\{lan: prefix}]\n% for p in others\nroute \{\{ p.lan }}\n% end\n"),
+    ("main.fw", template),
+    ("vpn.fw", routes),
     ("sites/kiosk.site", "share lan = 10.9.0.0/24\nvpn = false\n"),
     ("sites/oslo.site", "share lan = 10.4.0.0/16\nvpn = true\n"),
     ("sites/lima.site", "share lan = 10.5.0.0/20\nguest = lan.subnet(24, 20)\nvpn = true\n"),
@@ -467,11 +493,16 @@ test "a peer's error only fails the sites that reach their peers" with scenarios
 }
 
 test "a peer's private variable isn't given out, or quoted" with scenarios {
+  template = `
+    % peers others: [{password: text}]
+    % for p in others
+    key {{ p.password }}
+    % end
+
+    `
+
   files: List<(Text, Text)> = [
-    (
-      "main.fw",
-      "% peers others: [\{password: text}]\n% for p in others\nkey \{\{ p.password }}\n% end\n",
-    ),
+    ("main.fw", template),
     ("sites/oslo.site", `share password = "north"`),
     ("sites/lima.site", `password = "south"`),
   ]
@@ -493,8 +524,14 @@ test "a peer's private variable isn't given out, or quoted" with scenarios {
 }
 
 test "the first peer at fault is the one that's reported" with scenarios {
+  template = `
+    % peers others: [{lan: prefix}]
+    peers {{ others.size }}
+
+    `
+
   files: List<(Text, Text)> = [
-    ("main.fw", "% peers others: [\{lan: prefix}]\npeers \{\{ others.size }}\n"),
+    ("main.fw", template),
     ("sites/oslo.site", "share lan = 10.4.0.0/16\n"),
     ("sites/rio.site", "share lan = 10.6.0.1\n"),
     ("sites/lima-2.site", "a syntax error"),
@@ -572,7 +609,7 @@ fn Office.file(self, id: Int) -> Text {
   "vpn = {@has_vpn}\nkey = {100 + id}\n{last_line}"
 }
 
-// The ticket's rules for one office, without regard to which others are named.
+// Returns an office's configuration, or none if it fails. Which others are named doesn't matter.
 fn modeled(offices: [Office], own: Int) -> Text? {
   if offices[own].offer == :broken_file { return none }
 
@@ -587,16 +624,23 @@ fn modeled(offices: [Office], own: Int) -> Text? {
 }
 
 fn check_against_model(offices: [Office]) {
-  files: List<(Text, Text)> = [
-    (
-      "main.fw",
-      "% site vpn: bool\n% site key: number\nkey \{\{ key }}\n% if vpn\n% include \"vpn.fw\"\n% end",
-    ),
-    (
-      "vpn.fw",
-      "% peers all: [\{site: text, id: number}]\n% for p in all\n\{\{ p.site }} \{\{ p.id }}\n% end",
-    ),
-  ]
+  template = `
+    % site vpn: bool
+    % site key: number
+    key {{ key }}
+    % if vpn
+    % include "vpn.fw"
+    % end
+    `
+
+  peer_list = `
+    % peers all: [{site: text, id: number}]
+    % for p in all
+    {{ p.site }} {{ p.id }}
+    % end
+    `
+
+  files: List<(Text, Text)> = [("main.fw", template), ("vpn.fw", peer_list)]
 
   with_files(files, () => {
     var named = List<Int>()
@@ -629,7 +673,7 @@ test "a site gets what a plain model says, whichever others are named, in any or
   check_against_model(offices)
 }
 
-test "so does every site of a sound fleet" (ranks: [u8?; 5]) with scenarios {
+test "every site of a sound fleet gets what a plain model says" (ranks: [u8?; 5]) with scenarios {
   check_against_model(ranks.map(rank => Office { offer: :shared, has_vpn: true, rank }))
 }
 
@@ -749,7 +793,13 @@ test "a shared prefix is held to its owner's parent" with scenarios {
 }
 
 test "a wrong `.next` is reported like any other mistake in a calculation" with scenarios {
-  part = "% param staff: prefix\n% param length: number\nvoice \{\{ staff.next(length) }}\n"
+  part = `
+    % param staff: prefix
+    % param length: number
+    voice {{ staff.next(length) }}
+
+    `
+
   template = `
     % site lan: prefix
     % site voice_length: number
@@ -772,7 +822,13 @@ test "a wrong `.next` is reported like any other mistake in a calculation" with 
 
     expect run_command("print main.fw oslo.site") == CommandResult { exit_code: 1, stderr: report }
 
-    write_file("main.fw", "% site lan: prefix\nvoice \{\{ lan.address(10).next(24) }}\n")
+    of_an_address = `
+      % site lan: prefix
+      voice {{ lan.address(10).next(24) }}
+
+      `
+
+    write_file("main.fw", of_an_address)
     outcome = run_command("print main.fw oslo.site")
     expect outcome.exit_code == 1 and outcome.stdout == ""
     expect outcome.stderr.contains("`.next` must be a prefix, but it's the address 10.4.0.10\n")
@@ -794,10 +850,13 @@ fn expect_refused(sites: Str, report: Str, exit_code: u8 = 1) {
 const range_advice = "looks like a range. Put a range in quotes, or spaces around a subtraction"
 
 test "a range of ports in a site file is refused" with scenarios {
-  files: List<(Text, Text)> = [
-    ("main.fw", "% site ports: [number]\npermit \{\{ ports.join(\",\") }}\n"),
-    ("a.site", "ports = [22, 8000-8080]\n"),
-  ]
+  template = `
+    % site ports: [number]
+    permit {{ ports.join(",") }}
+
+    `
+
+  files: List<(Text, Text)> = [("main.fw", template), ("a.site", "ports = [22, 8000-8080]\n")]
 
   with_files(files, () => {
     expect_refused(
@@ -807,15 +866,23 @@ test "a range of ports in a site file is refused" with scenarios {
   })
 }
 
-test "so is a range of addresses, in a branch that no site takes" with scenarios {
+test "a range of addresses is refused, even in a branch that no site takes" with scenarios {
   line = `pool {{ 10.4.0.10-10.4.0.20 }}`
-  template = "% site dhcp: bool\nhello\n% if dhcp\n{line}\n% end\n"
+  template = """
+    % site dhcp: bool
+    hello
+    % if dhcp
+    {line}
+    % end
+
+    """
+
   with_files([("main.fw", template), ("a.site", "dhcp = false\n")], () => {
     expect_refused("a.site", "fwx: 10.4.0.10-10.4.0.20 {range_advice}\n  at main.fw:4: {line}\n")
   })
 }
 
-test "any other `-` still subtracts, or is just text" with scenarios {
+test "a `-` that isn't a range subtracts, or is just text" with scenarios {
   template = `
     % site n: number
     % site n2: number
@@ -838,9 +905,17 @@ test "any other `-` still subtracts, or is just text" with scenarios {
 const site_refusal = "is named as a site file, so it can't be included"
 
 test "a site file can't be included, and the report shows nothing from it" with scenarios {
+  part = `
+    % if false
+    % include "b.site"
+    % end
+    % include "b.site"
+
+    `
+
   files: List<(Text, Text)> = [
     ("main.fw", "hello\n% include \"vpn.fw\"\n"),
-    ("vpn.fw", "% if false\n% include \"b.site\"\n% end\n% include \"b.site\"\n"),
+    ("vpn.fw", part),
     ("a.site", "x = 1\n"),
     ("b.site", each(`psk = "hunter2"`, `psk = "{{hunter2"`)),
   ]
@@ -861,7 +936,7 @@ test "a site file can't be included, and the report shows nothing from it" with 
   })
 }
 
-test "one of the fleet's files gives exit code 2, whatever it holds" with scenarios {
+test "including a file of the fleet exits with 2, whatever it holds" with scenarios {
   files: List<(Text, Text)> = [
     ("main.fw", "hello\n% include \"f/b.site\"\n"),
     ("f/a.site", "x = 1\n"),
@@ -876,7 +951,7 @@ test "one of the fleet's files gives exit code 2, whatever it holds" with scenar
   })
 }
 
-test "that goes by the end of the include's name alone" with scenarios {
+test "an include is taken for a site file by the end of its name alone" with scenarios {
   name = each("acl.site.fw", "b.SITE", "bsite", "old.site/b.fw")
   with_files([("main.fw", "% include \"{name}\""), (name, "x = 1\n"), ("a.site", "")], () => {
     expect run_command("print main.fw a.site") == CommandResult { stdout: "x = 1\n" }
@@ -903,8 +978,16 @@ test "a template that a crash has filled with NULs replaces no configuration" wi
 }
 
 test "a site file with a NUL in a comment fails that site, and those that need it" with scenarios {
+  template = `
+    % peers o: [{lan: prefix}]
+    % for p in o
+    route {{ p.lan }}
+    % end
+
+    `
+
   files: List<(Text, Text)> = [
-    ("main.fw", "% peers o: [\{lan: prefix}]\n% for p in o\nroute \{\{ p.lan }}\n% end\n"),
+    ("main.fw", template),
     ("f/a.site", "share lan = 10.4.0.0/16\n"),
     ("f/lima.site", "share lan = 10.5.0.0/16\n# the rest is lo{"\0".repeat(16)}"),
   ]
@@ -915,10 +998,27 @@ test "a site file with a NUL in a comment fails that site, and those that need i
   })
 }
 
+const sound_template = `
+  % site key: text
+  key {{ key }} {{ "q" }}
+  % # note
+  % include "vpn.fw"
+
+  `
+
+const sound_part = `
+  % peers o: [{key: text}]
+  % if false
+  never
+  % end
+  peer {{ o[0].key }}
+
+  `
+
 // Between them, these have plain text, holes, directives, quotes and comments.
 const sound_files: List<(Text, Text)> = [
-  ("main.fw", "% site key: text\nkey \{\{ key }} \{\{ \"q\" }}\n% # note\n% include \"vpn.fw\"\n"),
-  ("vpn.fw", "% peers o: [\{key: text}]\n% if false\nnever\n% end\npeer \{\{ o[0].key }}\n"),
+  ("main.fw", sound_template),
+  ("vpn.fw", sound_part),
   ("f/a.site", "key = \"north\"  # note\n"),
   ("f/b.site", "share key = \"south\"\nunused = \"x\"\n# note"),
 ]
@@ -942,16 +1042,36 @@ test "a NUL anywhere in any file is refused just as a byte that isn't UTF-8 is" 
   })
 }
 
+const hub_template = `
+  % site hub: bool
+  hello
+  % if hub
+  % include "vpn.fw"
+  % end
+  % include "acl.fw"
+
+  `
+
+const hub_tunnels = `
+  % peers o: [{site: text, gw: address}]
+  % for p in o
+  tunnel to-{{ p.site }} {{ p.gw }}
+  % end
+
+  `
+
+const hub_permits = `
+  % peers o: [{gw: address}]
+  % for p in o
+  permit {{ p.gw }}
+  % end
+
+  `
+
 const hub: List<(Text, Text)> = [
-  (
-    "main.fw",
-    "% site hub: bool\nhello\n% if hub\n% include \"vpn.fw\"\n% end\n% include \"acl.fw\"\n",
-  ),
-  (
-    "vpn.fw",
-    "% peers o: [\{site: text, gw: address}]\n% for p in o\ntunnel to-\{\{ p.site }} \{\{ p.gw }}\n% end\n",
-  ),
-  ("acl.fw", "% peers o: [\{gw: address}]\n% for p in o\npermit \{\{ p.gw }}\n% end\n"),
+  ("main.fw", hub_template),
+  ("vpn.fw", hub_tunnels),
+  ("acl.fw", hub_permits),
   ("f/a.site", "hub = true\nshare gw = 100.64.0.1\n"),
   ("f/lima.site", "hub = false\nshare gw = 100.64.0.5\n"),
 ]
@@ -974,7 +1094,7 @@ test "a peer's name that isn't UTF-8 fails the sites that declare `site`" with s
   })
 }
 
-test "one in UTF-8 is given as it is" with scenarios {
+test "a peer's name in UTF-8 is given as it is" with scenarios {
   with_spoke("zürich", () => {
     expect run_command("print main.fw f/a.site --fleet f") == CommandResult {
       stdout: """
@@ -1020,7 +1140,7 @@ test "the example gives what the README says" with scenarios {
     for (name, contents) in example { write_file(name, contents) }
     outcome = run_command("write templates/main.fw sites/lima.site sites/oslo.site --out configs")
     expect outcome.exit_code == 1 and outcome.stderr.starts_with("fwx: site lima: subnet 20")
-    expect readme.contains(outcome.stderr.lines().map(line => "    {line}\n").join(""))
+    expect is_in_readme(outcome.stderr)
     expect read_file("configs/lima.conf") is none
     expect read_file("configs/oslo.conf") == `
       hostname fw-oslo
@@ -1049,7 +1169,7 @@ fn is_in_readme(text: Str) -> Bool {
 
 expect is_in_readme(plan)
 
-test "so does the example of a mesh" with scenarios {
+test "the example of a mesh gives what the README says" with scenarios {
   with_files([], () => {
     for (name, contents) in example { write_file(name, contents) }
     for name in ["mesh/vpn.fw", "mesh/offices/oslo.site"] {

@@ -53,7 +53,7 @@ test "a configuration of only spaces, tabs and line endings is refused" {
   expect outcome(`% include "a"`, parts: [("a", blank)]) == empty_report
 }
 
-test "any other character is enough, wherever it is" {
+test "a configuration with any other character than a blank is given out" {
   (before, after) = each(("", "\n"), (" \n\t", "\n"), ("", "\r\n \n"))
   text = "{before}{each("!", "\u{c}", "\u{a0}", "\u{200b}")}{after}"
   expect outcome(text) == text

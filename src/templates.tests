@@ -95,7 +95,7 @@ test "every line is parsed into its own block, with its own number" (parts: List
   expect parses_back(parts, each("\n", "\r\n"))
 }
 
-test "so is every line of a long template" {
+test "every line of a long template is parsed into its own block" {
   block: List<Part> = [:comment, :include, :text, :repeat([:definition, :assertion, :include])]
   expect parses_back([:choice(block, List.filled(300, block), block), :include], "\n")
 }
