@@ -1,0 +1,60 @@
+// README.md's examples, run through the real main.
+import server/scenarios { read_file, run_command, write_file }
+import ../main { plan, with_files }
+
+const example = embed "../../example/"
+const readme: Str = embed "../../README.md"
+
+fn is_in_readme(text: Str) -> Bool {
+  readme.contains(text.lines().map(line => "    {line}\n").join(""))
+}
+
+test "the example gives what the README says" with scenarios {
+  with_files([], () => {
+    for (name, contents) in example { write_file(name, contents) }
+    outcome = run_command("write templates/main.fw sites/lima.site sites/oslo.site --out configs")
+    expect outcome.exit_code == 1 and outcome.stderr.starts_with("fwx: site lima: subnet 20")
+    expect is_in_readme(outcome.stderr)
+    expect read_file("configs/lima.conf") is none
+    expect read_file("configs/oslo.conf") == `
+      hostname fw-oslo
+      ip name-server 10.4.0.10 9.9.9.9
+      !
+      ip access-list extended staff
+       permit ip 10.4.2.0 0.0.0.255 any
+      interface Vlan2
+       ip address 10.4.2.1 255.255.255.0
+       ip access-group staff in
+      !
+      ip access-list extended guest
+       deny ip any 10.4.0.0 0.0.255.255
+       permit ip 10.4.20.0 0.0.0.255 any
+      interface Vlan20
+       ip address 10.4.20.1 255.255.255.0
+       ip access-group guest in
+
+      `
+  })
+}
+
+test "the example of a mesh gives what the README says" with scenarios {
+  with_files([], () => {
+    for (name, contents) in example { write_file(name, contents) }
+    for name in ["mesh/vpn.fw", "mesh/offices/oslo.site"] {
+      expect read_file(name) is some(text) and is_in_readme(text)
+    }
+
+    sound = run_command("print mesh/vpn.fw mesh/offices/oslo.site --fleet mesh/offices")
+    expect sound.stdout.lines().size == 2 and is_in_readme(sound.stdout)
+
+    write_file("mesh/offices/rio.site", "share gateway = 198.51.100.9\nshare lan = 10.4.128.0/20")
+    site = each("oslo", "rio")
+    outcome = run_command("print mesh/vpn.fw mesh/offices/{site}.site --fleet mesh/offices")
+    expect outcome.exit_code == 1 and outcome.stdout == ""
+    for part in ["the LANs overlap", "10.4.0.0/16", "10.4.128.0/20"] {
+      expect outcome.stderr.contains(part)
+    }
+  })
+}
+
+expect is_in_readme(plan)
