@@ -1,6 +1,7 @@
 // README.md's examples, run through the real main.
 import server/scenarios { read_file, run_command, write_file }
-import ../main { plan, with_files }
+import ./calculations { plan }
+import ../main { with_files }
 
 const example = embed "../../example/"
 const readme: Str = embed "../../README.md"
