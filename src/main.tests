@@ -1,4 +1,5 @@
-// These tests run the real main on a simulated machine.
+// These tests run the real main on a simulated machine. Those in end_to_end/ do too, a file for
+// each subject, and share the setup here.
 import server/scenarios { CommandResult, read_file, run_command, start_command, write_file }
 
 const main_template = `
@@ -28,12 +29,48 @@ pub fn with_files(files: [(Text, Text)], scene: fn()) {
   scenarios.run(main, autostart: false, files: files.map(file => (file.0[..], file.1.bytes)), scene)
 }
 
+pub const commands: List<Text> = ["print", "check", "write -o o"]
+
+// Runs each command on main.fw, and expects this report, no output, and a.site's old file kept.
+pub fn expect_refused(sites: Str, report: Str, exit_code: u8 = 1) {
+  write_file("o/a.conf", "earlier")
+  for command in commands {
+    outcome = run_command("{command} main.fw {sites}")
+    expect outcome.exit_code == exit_code and outcome.stdout == ""
+    expect outcome.stderr.starts_with(report)
+  }
+
+  expect read_file("o/a.conf") == "earlier"
+}
+
 test "print gives a whole configuration, or none of it" with scenarios {
   with_files(three_sites, () => {
     expect run_command("print t/main.fw s/oslo.site")
       == CommandResult { stdout: oslo_configuration }
     expect run_command("print t/main.fw s/tiny.site")
       == CommandResult { exit_code: 1, stderr: tiny_report }
+  })
+}
+
+test "a byte-order mark is dropped, and each line keeps its own ending" with scenarios {
+  template = [
+    "\u{feff}% site ports: [number]",
+    "%% banner 100%",
+    `  % include "lib/rule.fw" with ports = ports + [443]`,
+    `{{ "{{" }} end`,
+  ].join("\r\n")
+
+  rule = `
+    % param ports: [number]
+    tcp dport {{{ ports.join(", ") }}} accept # {{ ports.size }} ports
+
+    `
+
+  site = "\u{feff}ports = [\r\n  22,  # ssh\r\n  80,\r\n]\r\n"
+  with_files([("main.fw", template), ("lib/rule.fw", rule), ("oslo.site", site)], () => {
+    expect run_command("print main.fw oslo.site") == CommandResult {
+      stdout: "% banner 100%\r\ntcp dport \{22, 80, 443} accept # 3 ports\n\{\{ end\n",
+    }
   })
 }
 
@@ -93,18 +130,4 @@ test "output that can't be delivered exits with 3" with scenarios {
     process.close_output()
     expect process.wait_for_exit(1m) == 3
   })
-}
-
-pub const commands: List<Text> = ["print", "check", "write -o o"]
-
-// Runs each command on main.fw, and expects this report, no output, and a.site's old file kept.
-pub fn expect_refused(sites: Str, report: Str, exit_code: u8 = 1) {
-  write_file("o/a.conf", "earlier")
-  for command in commands {
-    outcome = run_command("{command} main.fw {sites}")
-    expect outcome.exit_code == exit_code and outcome.stdout == ""
-    expect outcome.stderr.starts_with(report)
-  }
-
-  expect read_file("o/a.conf") == "earlier"
 }

@@ -91,6 +91,30 @@ for kind in -s -P; do
   rm fleet/twin.site
 done
 
+# Of two faults in a fleet, the one that comes first in order of name is reported.
+mkdir faults
+touch faults/a.site faults/M.site faults/m.site
+ln -s a.site faults/z.site
+expect_exit 2 "$PROGRAM" check main.fw faults/a.site --fleet faults
+expect_text err 'faults/M.site and faults/m.site are both the site m'
+ln -s a.site faults/b.site
+expect_exit 2 "$PROGRAM" check main.fw faults/a.site --fleet faults
+expect_text err 'faults/a.site and faults/b.site are the same file'
+
+# A file of the fleet is no template under another name, but a broken include is reported first.
+ln oslo.site twin.fw
+echo '% include "twin.fw"' > top.fw
+for template in twin.fw top.fw; do
+  expect_exit 2 "$PROGRAM" check "$template" oslo.site --fleet fleet
+  expect_text err "fleet/oslo.site is in the fleet, so it can't be a template"
+done
+
+for name in gone.fw tiny.site; do
+  printf '%% include "%s"\n' twin.fw "$name" > top.fw
+  expect_exit 1 "$PROGRAM" check top.fw oslo.site --fleet fleet
+  expect_text err 'at top.fw:2: '
+done
+
 # A link that leads nowhere is in the fleet, and is that site's error.
 ln -s nowhere fleet/lost.site
 expect_exit 1 "$PROGRAM" check main.fw ./fleet/lost.site oslo.site --fleet fleet

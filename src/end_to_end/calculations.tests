@@ -1,6 +1,66 @@
-// Plans of subnets and subtractions, from the files to the configuration or the report.
+// Calculations, from the files to the configuration or the report.
 import server/scenarios { CommandResult, run_command, write_file }
 import ../main { expect_refused, with_files }
+
+test "loops and branches calculate with subnets, addresses and numbers" with scenarios {
+  template = `
+    % site lan: prefix
+    % for at, n in 2 to lan.subnet_count(22)
+    %   let net = lan.subnet(22, n - 1)
+    %   if at == 0
+    first {{ net.first }} {{ net.wildcard }}
+    %   else if net.contains(10.4.9.9)
+    hit {{ net.last - 1 }}
+    %   else
+    other {{ net.address(256).as_prefix }}
+    %   end
+    % end
+    % for n in 4 to 1
+    never
+    % end
+    {{ -7 / 2 }} {{ -7 % 3 }} {{ 10.4.0.255.within(lan) + 1 }}
+    `
+
+  with_files([("main.fw", template), ("oslo.site", "lan = 10.4.0.0/20\n")], () => {
+    expect run_command("print main.fw oslo.site") == CommandResult {
+      stdout: "first 10.4.4.0 0.0.3.255\nhit 10.4.11.254\nother 10.4.13.0/32\n-4 2 10.4.1.0\n",
+    }
+  })
+}
+
+test "an address that leaves its parent is traced through every include" with scenarios {
+  template = `
+    % site lan: prefix
+    hostname oslo
+    % include "vlan.fw" with net = lan.subnet(24, 2)
+    `
+
+  vlan = `
+    % param net: prefix
+    % include "pool.fw" with top = net.last
+    `
+
+  pool = `
+    % param top: address
+    pool {{ top + 1 }}
+    `
+
+  with_files([("main.fw", template), ("vlan.fw", vlan), ("pool.fw", pool)], () => {
+    write_file("oslo.site", "lan = 10.4.0.0/16\n")
+    report = `
+      fwx: site oslo: 10.4.2.255 + 1 is outside 10.4.2.0/24 (10.4.2.0 to 10.4.2.255)
+        at pool.fw:2: pool {{ top + 1 }}
+            top = 10.4.2.255
+        included from vlan.fw:2: % include "pool.fw" with top = net.last
+            top = 10.4.2.255
+        included from main.fw:3: % include "vlan.fw" with net = lan.subnet(24, 2)
+            net = 10.4.2.0/24
+
+      `
+
+    expect run_command("print main.fw oslo.site") == CommandResult { exit_code: 1, stderr: report }
+  })
+}
 
 pub const plan = `
   lan = 10.4.0.0/16

@@ -147,6 +147,30 @@ test "an include can't leave the template's folder, or come back under another n
   })
 }
 
+test "a circle of includes is refused, even in a branch that no site takes" with scenarios {
+  files: List<(Text, Text)> = [
+    ("main.fw", "hello\n% include \"a.fw\"\n"),
+    ("a.fw", `% include "b.fw"`),
+    ("b.fw", "% if false\n% include \"a.fw\"\n% end\n"),
+    ("a.site", ""),
+  ]
+
+  with_files(files, () => {
+    expect_refused("a.site", "fwx: this include leads back to itself: a.fw -> b.fw -> a.fw\n")
+  })
+}
+
+test "a file that can't be read is named as the command line or the include has it" with scenarios {
+  with_files([("main.fw", `% include "gone.fw"`), ("f/a.site", "")], () => {
+    expect_refused("f/a.site", "fwx: gone.fw: no such file or folder\n  at main.fw:1: ")
+
+    write_file("main.fw", "hello")
+    write_file("f/a.site", [u8(0xff)])
+    expect_refused("./f/a.site", "fwx: site a: ./f/a.site: it isn't UTF-8 text\n")
+    expect_refused("./f/a.site --fleet f/", "fwx: site a: f//a.site: it isn't UTF-8 text\n")
+  })
+}
+
 test "a template can't give out one of the fleet's files" with scenarios {
   command = each(commands)
   with_files(three_sites, () => {
@@ -169,6 +193,18 @@ test "including a file of the fleet exits with 2, whatever it holds" with scenar
     report = "fwx: f/b.site is in the fleet, so it can't be a template\n"
     expect_refused("f/a.site --fleet f", report, exit_code: 2)
     expect_refused("g/a.site --fleet g", "fwx: f/b.site {site_refusal}\n")
+  })
+}
+
+test "including a site file that only shares a name with the fleet's exits with 1" with scenarios {
+  files: List<(Text, Text)> = [
+    ("main.fw", "hello\n% include \"old/a.site\"\n"),
+    ("old/a.site", `psk = "hunter2"`),
+    ("f/a.site", ""),
+  ]
+
+  with_files(files, () => {
+    expect_refused("f/a.site --fleet f", "fwx: old/a.site {site_refusal}\n")
   })
 }
 
