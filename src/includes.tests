@@ -1,12 +1,14 @@
-// Links the first of the files, and returns the report of what's wrong, if anything is.
-fn refusal(files: [(Text, Text)]) -> Text? {
-  _ = link(files[0].0, Source(files[0].0, files[0].1), name => {
-    file = files.first_where(each => each.0 == name) else fail Unreadable { message: "no {name}" }
-    Source(name, file.1)
-  }) catch Problem(problem) {
-    return problem.report()
-  }
+// Links the first of the files. Its includes name the others.
+pub fn link_files(files: [(Text, Text)]) -> Linked {
+  texts = Map.of_pairs(files)
+  link(files[0].0, Source(files[0].0, files[0].1), name => {
+    Source(name, texts.get(name) else fail Unreadable { message: "no {name}" })
+  })
+}
 
+// Returns the report of what's wrong with the files, if anything is.
+fn refusal(files: [(Text, Text)]) -> Text? {
+  _ = link_files(files) catch Problem(problem) { return problem.report() }
   none
 }
 

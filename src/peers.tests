@@ -4,10 +4,7 @@ import ./renderer
 
 // Returns oslo's configuration in a fleet with these others, or else the report of its error.
 fn outcome(template: Str, others: [(Text, Text)], parts: [(Text, Text)] = []) -> Text {
-  linked = includes.link("main.fw", Source("main.fw", template), name => {
-    Source(name, (parts.first_where(part => part.0 == name) else panic("no such part")).1)
-  })
-
+  linked = includes.link_files([("main.fw", template)] + parts)
   files = ([("oslo", "others = [\{id = 0}]")] + others).sorted_by(file => file.0[..])
   fleet = Fleet(files.map(((name, text)) => {
     Member(name, :parsed(sites.parse(Source("{name}.site", text))), linked.declared_peers())
@@ -92,9 +89,10 @@ test "a site pays nothing for the templates that it doesn't reach" {
     (10_000, "% site id: number"),
   )
 
-  lines = List.filled_by(template_count, n => "% include \"{n}\"").join("\n")
+  parts = List.filled_by<(Text, Text)>(template_count, n => ("{n}", declaration))
+  lines = parts.map(part => "% include \"{part.0}\"").join("\n")
   template = "spoke\n{detour.template.replace("?", lines)}"
-  linked = includes.link("main.fw", Source("main.fw", template), name => Source(name, declaration))
+  linked = includes.link_files([("main.fw", template)] + parts)
   site = sites.parse(Source("spoke.site", "share id = 1"))
   declared = linked.declared_peers()
   fleet =

@@ -8,10 +8,7 @@ fn outcome(
   limits: Limits = Limits {},
 ) -> Text {
   {
-    linked = includes.link("main.fw", Source("main.fw", template), name => {
-      Source(name, (parts.first_where(part => part.0 == name) else panic("no such part")).1)
-    })
-
+    linked = includes.link_files([("main.fw", template)] + parts)
     render(linked, sites.parse(Source("oslo.site", site)), none, limits)
   } catch Problem(problem) {
     problem.report()
