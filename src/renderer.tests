@@ -1,7 +1,7 @@
 import ./problems { Source }
 
 // Returns the configuration, or else the report of what went wrong.
-fn outcome(
+pub fn outcome(
   template: Str,
   site: Str = "lan = 10.4.0.0/16",
   parts: [(Text, Text)] = [],
@@ -169,6 +169,13 @@ test "a name ends with its block" {
   expect outcome("% if true\n% let a = 1\n% end\n\{\{ a }}").starts_with("`a` isn't defined here")
   expect outcome("% for a in [1]\n% end\n\{\{ a }}").starts_with("`a` isn't defined here")
   expect outcome("% let a = 1\n% for a in [1]\n% end").starts_with("`a` is already defined")
+}
+
+test "a line that prints a list, or defines a declared name again, is refused" {
+  (line, message) =
+    each((`{{ [1] }}`, "can't print the list [1]"), ("% let lan = 1", "`lan` is already defined"))
+
+  expect outcome("% site lan: prefix\n{line}\n") == "{message}\n  at main.fw:2: {line}"
 }
 
 test "a mistake in a loop says which turn it was" {
@@ -486,113 +493,6 @@ fn outlined(report: Str) -> List<Text> {
   }
 
   outline
-}
-
-table Unbalanced | template: Str               | report: Str {
-  open_for       | "% for a in []\nx"          | "this `for` has no `end`\n  at main.fw:1"
-  open_if        | "% if true\n% else"         | "this `if` has no `end`\n  at main.fw:1"
-  spare_end      | "x\n% end"                  | "there's no open `if` or `for` here\n  at main.fw:2"
-  else_in_for    | "% for a in []\n% else"     | "expected the `end` of the `for` on line 1\n  at main.fw:2"
-  second_else    | "% if true\n% else\n% else" | "expected the `end` of the `if` on line 1\n  at main.fw:3"
-  declaration    | "% if true\n% site a: bool" | "a declaration can't be inside `if` or `for`\n  at main.fw:2"
-}
-
-test "blocks have to be balanced" {
-  case = each(Unbalanced.all)
-  expect outcome(case.template).starts_with(case.report)
-  expect outcome("% if true\n".repeat(5000))
-    .starts_with("this is nested more than 1000 levels deep")
-}
-
-table Malformed  | line: Str                      | message: Str {
-  open_hole      | `{{ lan }`                     | "expected `}}`, but found `}`"
-  empty_hole     | `{{ }}`                        | "expected a value, but found `}}`"
-  list_in_hole   | `{{ [1] }}`                    | "can't print the list [1]"
-  unknown        | "% lett a = 1"                 | "expected a directive after % (write %% for a line that starts with %), but found `lett`"
-  leftover       | "% let a = 1 2"                | "expected the end of the line, but found `2`"
-  redefined      | "% let lan = 1"                | "`lan` is already defined"
-  redeclared     | "% site lan: text"             | "`lan` is already declared, on line 1"
-  no_type        | "% site wan"                   | "expected `:` here"
-  repeated_field | `% site v: {a: bool, a: text}` | "`a` is given twice"
-}
-
-test "a malformed line is refused" {
-  case = each(Malformed.all)
-  expect outcome("% site lan: prefix\n{case.line}\n")
-    == "{case.message}\n  at main.fw:2: {case.line}"
-}
-
-// What may stand beside a `-`, and whether it starts or ends with a written number or address.
-table Operand | code: Str              | starts_written: Bool | ends_written: Bool {
-  digit       | "7"                    | true                 | true
-  port        | "8080"                 | true                 | true
-  address     | "10.4.0.20"            | true                 | true
-  product     | "2*3"                  | true                 | true
-  negative    | "-5"                   | false                | true
-  sum         | "n2+1"                 | false                | true
-  with_member | "10.4.0.9.within(lan)" | true                 | false
-  variable    | "n2"                   | false                | false
-  field       | `{a1 = 4}.a1`          | false                | false
-  bracketed   | "(9)"                  | false                | false
-  item        | "[3][0]"               | false                | false
-  quoted      | `"1-2"`                | false                | false
-  prefix      | "10.4.0.0/24"          | false                | false
-  of_prefix   | "10.4.0.0/24.size"     | false                | false
-}
-
-// Each place for an expression, as line 3 of a template or a site file.
-table Slot  | line: Str                     | is_in_site: Bool {
-  hole      | `{{ ? }}`                     | false
-  list      | `{{ [22,?].join(",") }}`      | false
-  record    | `{{ {a=?}.a }}`               | false
-  index     | `{{ [1][?] }}`                | false
-  argument  | `{{ lan.address(?) }}`        | false
-  not_taken | `{{ if true then 1 else ? }}` | false
-  define    | "% let a = ?"                 | false
-  assertion | `% assert ?>0, "no"`          | false
-  condition | "% if ?>0\n% end"             | false
-  loop_end  | "% for a in 9999 to ?\n% end" | false
-  include   | `% include "part" with a = ?` | false
-  variable  | "a = ?"                       | true
-  shared    | "share a = [?]"               | true
-}
-
-fn Slot.outcome(self, code: Str) -> Text {
-  line = @line.replace("?", code)
-  outcome(
-    "% site lan: prefix\n% site n2: number\n{if @is_in_site { "" } else { line }}\ndone",
-    "lan = 10.4.0.0/16\nn2 = 7\n{if @is_in_site { line } else { "" }}",
-    [("part", "% param a: number\n\{\{ a }}")],
-  )
-}
-
-test "a `-` is a range if it touches two written numbers or addresses, and else subtracts" {
-  slot = each(Slot.all)
-  dash = each("-", " -", "- ", "\t-")
-  for left in Operand.all {
-    for right in Operand.all {
-      text = slot.outcome(left.code + dash + right.code)
-      (message, trail) = text.cut('\n')
-      is_range = dash == "-" and left.ends_written and right.starts_written
-      expect message.contains("range") == is_range
-      if is_range {
-        file = if slot.is_in_site { "oslo.site" } else { "main.fw" }
-        expect trail is some(steps) and steps.starts_with("  at {file}:3: ")
-      } else {
-        expect message == slot.outcome("{left.code} - {right.code}").cut('\n').0
-      }
-    }
-  }
-}
-
-test "peers are declared as a site's variable is, but only as a list of records" {
-  wrong_type = each("prefix", "[prefix]", `{lan: prefix}`, `[[{lan: prefix}]]`)
-  expect outcome("% peers others: {wrong_type}")
-    .starts_with("the type of peers has to be a list of records")
-  expect outcome("% if false\n% peers others: [\{}]\n% end")
-    .starts_with("a declaration can't be inside `if` or `for`")
-  expect outcome("% site lan: prefix\n% peers lan: [\{}]")
-    .starts_with("`lan` is already declared, on line 1")
 }
 
 // Between them, these use every directive and most kinds of expression.
