@@ -1,18 +1,7 @@
 #!/bin/sh
 # Runs the built program up to each of a site's limits, and past it.
 set -eu
-
-# Runs fwx, saves what it prints in the files out and err, and checks its exit code.
-expect_exit() {
-  expected_code=$1
-  shift
-  code=0
-  timeout 50 "$PROGRAM" "$@" > out 2> err || code=$?
-  if [ "$code" != "$expected_code" ]; then
-    echo "fwx $*: expected exit code $expected_code, but got $code: $(cat err)"
-    exit 1
-  fi
-}
+. "$(dirname "$0")/helpers.sh"
 
 # Exactly 10000000 turns are allowed, for each site.
 printf '%s\n' '% site extra: [number]' '% for row in 1 to 1000' '% include "inner.fw"' '% end' \
