@@ -1,7 +1,7 @@
 // Works out an expression's value.
 import ./expressions { Binding, Expression, max_nesting }
 import ./meaning { means }
-import ./members
+import ./methods
 import ./operators
 import ./values { Mistake, Value }
 
@@ -55,22 +55,22 @@ fn calculate(expression: Expression, scope: Scope) -> Value {
     :literal(value) => value
     :variable(name) => look_up(name, scope)
     :list(items) => values.list(evaluate_items(items, scope))
-    :record(fields) => values.record_of(evaluate_fields(fields, scope))
+    :record(fields) => values.record_from_pairs(evaluate_fields(fields, scope))
     :negation(inner) => operators.negate(evaluate_nested(inner, scope))
-    :opposite(inner) => :bool(not evaluate_nested(inner, scope).as_bool("what follows `not`"))
+    :opposite(inner) => :bool(not evaluate_nested(inner, scope).expect_bool("what follows `not`"))
     :binary(left, operator, right) => {
       first = evaluate_nested(left, scope)
       if (first, operator) is (:bool(true), :either) | (:bool(false), :both) { return first }
       operators.apply(first, operator, evaluate_nested(right, scope))
     }
     :choice(condition, yes, no) => {
-      holds = evaluate_nested(condition, scope).as_bool("a condition")
-      evaluate_nested(if holds { yes } else { no }, scope)
+      is_true = evaluate_nested(condition, scope).expect_bool("a condition")
+      evaluate_nested(if is_true { yes } else { no }, scope)
     }
     :item(list, index) => item_of(evaluate_nested(list, scope), evaluate_nested(index, scope))
-    :member(target, name, arguments) => {
+    :dot(target, name, arguments) => {
       owner = evaluate_nested(target, scope)
-      members.get(owner, name, evaluate_items(arguments, scope))
+      methods.get(owner, name, evaluate_items(arguments, scope))
     }
   }
 }
@@ -102,8 +102,8 @@ fn evaluate_fields(fields: [Binding], scope: Scope) -> List<(Text, Value)> {
 }
 
 fn item_of(list: Value, index: Value) -> Value {
-  items = list.as_list("what comes before `[`")
-  at = index.as_number("an item's number")
+  items = list.expect_list("what comes before `[`")
+  at = index.expect_number("an item's number")
   items.get(at)
     else fail Mistake { message: "there's no item {at} in {list.described()}, counting from 0" }
 }

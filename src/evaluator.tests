@@ -239,7 +239,7 @@ test "an address is refused wherever a prefix belongs" {
     == "can't compare the prefix 10.4.0.0/16 with the address 10.4.0.0"
 }
 
-test "a member refuses a value of the wrong type" {
+test "a method refuses a value of the wrong type" {
   expect answer("lan.address(start)")
     == "an address's number must be a number, but it's the address 10.4.0.0"
   expect answer(each("lan.within(lan)", "lan.as_prefix"))
@@ -249,7 +249,7 @@ test "a member refuses a value of the wrong type" {
   expect answer("[1].join(n)") == "a separator must be text, but it's the number 3"
 }
 
-test "lists are searched and joined, and members are spelled out" {
+test "lists are searched and joined, and methods are spelled out" {
   expect answer("[[1, 2].size, [1, 2].contains(2), [].contains(2)]") == "[2, true, false]"
   expect answer(`[lan, 80].join(", ") + n.text`) == `"10.4.0.0/16, 803"`
   expect answer(`{size = 1}.size`) == "1"

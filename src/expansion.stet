@@ -94,7 +94,7 @@ pub spec fn Context.statement(self, statement: Statement) -> Progress? {
       output: Output {},
       scope: try defined(@scope, name, try meaning.of(value, @scope)),
     }
-    :assert(condition, _) => if try holds(condition, @scope) { @wrote(Output {}) } else { none }
+    :assert(condition, _) => if try truth_of(condition, @scope) { @wrote(Output {}) } else { none }
     :write(pieces) => @wrote(Output { text: (try of_pieces(pieces, @scope)) + ['\n'] })
     :include(index) => {
       if index >= min(@includes.size, @included.size) { return none }
@@ -108,7 +108,7 @@ pub spec fn Context.statement(self, statement: Statement) -> Progress? {
 
 spec fn Context.wrote(self, output: Output) -> Progress { Progress { output, scope: @scope } }
 
-pub spec fn holds(condition: Expression, scope: [Variable]) -> Bool? {
+pub spec fn truth_of(condition: Expression, scope: [Variable]) -> Bool? {
   if meaning.of(condition, scope) is some(:bool(truth)) { truth } else { none }
 }
 
@@ -129,7 +129,7 @@ pub spec fn Context.choose(self, branches: [Branch]) -> Output? {
   decreases (file_count(@included), branches_weight(branches), 0, 0)
 
   branch = branches.first() else return Output {}
-  if branch.condition is some(condition) and not try holds(condition, @scope) {
+  if branch.condition is some(condition) and not try truth_of(condition, @scope) {
     return @choose(branches[1..])
   }
 

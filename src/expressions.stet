@@ -20,7 +20,7 @@ pub type Form =
   | binary(Expression, Operator, Expression)
   | choice(condition: Expression, yes: Expression, no: Expression)
   | item(Expression, index: Expression)
-  | member(Expression, name: Text, arguments: List<Expression>)
+  | dot(Expression, name: Text, arguments: List<Expression>)
 
 pub data Binding { name: Text, value: Expression }
 
@@ -55,7 +55,7 @@ pub fn parse(edit input: Scanner, above: Int = 0) -> Expression {
     if input.eat_token(".") {
       name = parse_name(edit input)
       arguments = if input.eat_token("(") { parse_items(edit input, ")") } else { [] }
-      left = Expression { offset, form: :member(left, name, arguments) }
+      left = Expression { offset, form: :dot(left, name, arguments) }
     } else if input.eat_token("[") {
       left = Expression { offset, form: :item(left, parse(edit input)) }
       expect_symbol(edit input, "]")
@@ -154,7 +154,7 @@ pub fn Expression.collect_variables(self, edit names: Set<Text>) {
       yes.collect_variables(edit names)
       no.collect_variables(edit names)
     }
-    :member(target, _, arguments) => {
+    :dot(target, _, arguments) => {
       target.collect_variables(edit names)
       for argument in arguments { argument.collect_variables(edit names) }
     }

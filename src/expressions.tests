@@ -19,7 +19,7 @@ fn bracketed(expression: Expression) -> Text {
     :binary(left, operator, right) => "({bracketed(left)} {operator.symbol} {bracketed(right)})"
     :choice(test, yes, no) => "({bracketed(test)} ? {bracketed(yes)} : {bracketed(no)})"
     :item(list, index) => "{bracketed(list)}[{bracketed(index)}]"
-    :member(target, name, items) => "{bracketed(target)}.{name}({items.map(bracketed).join(", ")})"
+    :dot(target, name, items) => "{bracketed(target)}.{name}({items.map(bracketed).join(", ")})"
   }
 }
 
@@ -54,7 +54,7 @@ table Operand | code: Str              | starts_written: Bool | ends_written: Bo
   product     | "2*3"                  | true                 | true
   negative    | "-5"                   | false                | true
   sum         | "n2+1"                 | false                | true
-  with_member | "10.4.0.9.within(lan)" | true                 | false
+  with_method | "10.4.0.9.within(lan)" | true                 | false
   variable    | "n2"                   | false                | false
   field       | `{a1 = 4}.a1`          | false                | false
   bracketed   | "(9)"                  | false                | false

@@ -1,7 +1,7 @@
 // What an expression means, as a definition for claims. None of it is built or run. An expression
 // with an error in any part that's needed has no meaning, which is written as none.
 import ./expressions { Binding, Expression }
-import ./members
+import ./methods
 import ./operators
 import ./values { Value }
 
@@ -11,13 +11,13 @@ pub spec fn means(expression: Expression, scope: [Variable], value: Value) -> Bo
   of(expression, scope) is some(meant) and identical(value, meant)
 }
 
-// Only an operator or a member ever makes a new address or prefix, and they have their own claims.
+// Only an operator or a method ever makes a new address or prefix, and they have their own claims.
 pub spec fn of(expression: Expression, scope: [Variable]) -> Value? {
   match expression.form {
     :literal(value) => value
     :variable(name) => look_up(scope, name)
     :list(items) => values.list(try of_items(items, scope))
-    :record(fields) => values.record_of(try of_bindings(fields, scope))
+    :record(fields) => values.record_from_pairs(try of_bindings(fields, scope))
     :negation(inner) => operators.negate(try of(inner, scope)) catch _ { none }
     :opposite(inner) => match of(inner, scope) {
       some(:bool(truth)) => Value.bool(not truth)
@@ -37,8 +37,8 @@ pub spec fn of(expression: Expression, scope: [Variable]) -> Value? {
       (some(:list(items)), some(:number(at))) => items.get(at)
       else => none
     }
-    :member(target, name, arguments) => {
-      members.get(try of(target, scope), name, try of_items(arguments, scope)) catch _ { none }
+    :dot(target, name, arguments) => {
+      methods.get(try of(target, scope), name, try of_items(arguments, scope)) catch _ { none }
     }
   }
 }

@@ -34,7 +34,7 @@ pub spec fn records_of(others: [Peer], fields: List<Field>) -> List<Value>? {
 }
 
 pub spec fn record_of(peer: Peer, fields: List<Field>) -> Value? {
-  peers.record_of(peer.name, try peer.shared, fields) catch _ { none }
+  peers.declared_record(peer.name, try peer.shared, fields) catch _ { none }
 }
 
 // `name` is as the folder's listing has it. What's offered has the very bytes of the file's name.

@@ -104,7 +104,7 @@ pub fn negate(value: Value) -> Value {
     value is :number(number) and result is :number(answer) and answer == -number
   }
 
-  apply(:number(0), :minus, :number(value.as_number("a negated value")))
+  apply(:number(0), :minus, :number(value.expect_number("a negated value")))
 }
 
 // Returns none if the answer doesn't fit in a number.

@@ -21,10 +21,13 @@ pub type Member {
 
 pub type File = parsed(Site) | broken(Problem)
 
+// A member that can't satisfy a declaration just has no record for it. That's only an error for a
+// site that reaches the `% peers`, so `Member.record` finds the fault again and raises it then.
 pub fn Member.new(name: Text, take file: File, declared: Set<List<Field>>) -> Member {
   var member = Member { name, file }
   for fields in declared {
-    if (member.record(fields) catch _ { none }) is some(record) { member.records[fields] = record }
+    record = member.record(fields) catch Fault(_) { continue }
+    member.records[fields] = record
   }
 
   member
@@ -108,7 +111,7 @@ fn Member.record(self, fields: List<Field>) -> Value {
   if @records.get(fields) is some(record) { return record }
 
   match @file {
-    :parsed(site) => record_of(@name, site.shared, fields) catch unmet {
+    :parsed(site) => declared_record(@name, site.shared, fields) catch unmet {
       fail @fault(explain(unmet, site))
     }
     :broken(problem) => {
@@ -130,7 +133,7 @@ type Unmet =
   | line_break_in_name
 
 // This gets none of the peer's private variables, so it can't pass one on.
-pub fn record_of(name: Text, shared: Scope, fields: List<Field>) -> Value {
+pub fn declared_record(name: Text, shared: Scope, fields: List<Field>) -> Value {
   // It has just the declared fields, each as it's offered, so an address keeps its parent.
   claim succeeds == every field in fields {
     mesh.offered(name, shared, field.name) is some(given) and values.has_type(given, field.type)
@@ -146,7 +149,7 @@ pub fn record_of(name: Text, shared: Scope, fields: List<Field>) -> Value {
       }
   }
 
-  values.record_of(fields.map(field => (field.name, field_of(name, shared, field))))
+  values.record_from_pairs(fields.map(field => (field.name, field_of(name, shared, field))))
 }
 
 fn field_of(name: Text, shared: Scope, field: Field) -> Value {

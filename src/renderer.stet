@@ -253,7 +253,7 @@ fn Frame.run(edit self, statement: Statement, edit checked: CheckedSite, edit ou
   match statement.action {
     :write(pieces) => @write(pieces, edit output)
     :define(name, expression) => @define(statement.line, name, evaluate(expression, @scope))
-    :assert(condition, message) => if not @holds(condition) {
+    :assert(condition, message) => if not @is_true(condition) {
       fail evaluator.explain(Mistake { message }, condition, @scope)
     }
     :include(index) =>
@@ -320,13 +320,13 @@ fn Frame.choose(edit self, branches: [Branch], edit checked: CheckedSite, edit o
 
 fn Frame.is_taken(self, branch: Branch) -> Bool {
   condition = branch.condition else return true
-  @holds(condition) catch Miscalculation(mistake) { fail @locate(branch.line, mistake) }
+  @is_true(condition) catch Miscalculation(mistake) { fail @locate(branch.line, mistake) }
 }
 
-fn Frame.holds(self, condition: Expression) -> Bool {
-  claim if succeeds { expansion.holds(condition, @variables()) == result }
+fn Frame.is_true(self, condition: Expression) -> Bool {
+  claim if succeeds { expansion.truth_of(condition, @variables()) == result }
 
-  evaluate_as(condition, @scope, value => value.as_bool("a condition"))
+  evaluate_as(condition, @scope, value => value.expect_bool("a condition"))
 }
 
 fn Frame.repeat(
@@ -351,7 +351,7 @@ fn Frame.repeat(
 
   match header.items {
     :list(list) => {
-      items = evaluate_as(list, @scope, value => value.as_list("what a loop goes over"))
+      items = evaluate_as(list, @scope, value => value.expect_list("what a loop goes over"))
       for count, item in items {
         invariant @sees(outer.scope)
         invariant adds(old output, output, outer.over_items(header, body, items[..count]))
@@ -360,8 +360,8 @@ fn Frame.repeat(
       }
     }
     :numbers(start, end) => {
-      first = evaluate_as(start, @scope, value => value.as_number("a loop's first value"))
-      last = evaluate_as(end, @scope, value => value.as_number("a loop's last value"))
+      first = evaluate_as(start, @scope, value => value.expect_number("a loop's first value"))
+      last = evaluate_as(end, @scope, value => value.expect_number("a loop's last value"))
       for number in first..=last {
         invariant @sees(outer.scope)
         invariant adds(old output, output, outer.over_numbers(header, body, first, number - 1))

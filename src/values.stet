@@ -28,7 +28,7 @@ pub fn list(take items: List<Value>) -> Value {
 
 pub fn record(take fields: Map<Text, Value>) -> Value { :record(Frozen.of(fields)) }
 
-pub fn record_of(fields: [(Text, Value)]) -> Value {
+pub fn record_from_pairs(fields: [(Text, Value)]) -> Value {
   claim result is :record(made) and every field in fields { made.has(field.0) }
   claim result is :record(made) and every name, value in made {
     any field in fields { field.0 == name and identical(field.1, value) }
@@ -105,27 +105,27 @@ pub fn conform(value: Value, wanted: Type, name: Str) -> Value {
 }
 
 // These take a value apart, and fail if it has another type. `role` says what it was meant for.
-pub fn Value.as_number(self, role: Str) -> Int {
+pub fn Value.expect_number(self, role: Str) -> Int {
   if self is :number(number) { number } else { fail wrong_type(role, "a number", self) }
 }
 
-pub fn Value.as_bool(self, role: Str) -> Bool {
+pub fn Value.expect_bool(self, role: Str) -> Bool {
   if self is :bool(truth) { truth } else { fail wrong_type(role, "true or false", self) }
 }
 
-pub fn Value.as_text(self, role: Str) -> Text {
+pub fn Value.expect_text(self, role: Str) -> Text {
   if self is :text(text) { text } else { fail wrong_type(role, "text", self) }
 }
 
-pub fn Value.as_address(self, role: Str) -> Address {
+pub fn Value.expect_address(self, role: Str) -> Address {
   if self is :address(address) { address } else { fail wrong_type(role, "an address", self) }
 }
 
-pub fn Value.as_prefix(self, role: Str) -> Prefix {
+pub fn Value.expect_prefix(self, role: Str) -> Prefix {
   if self is :prefix(prefix) { prefix } else { fail wrong_type(role, "a prefix", self) }
 }
 
-pub fn Value.as_list(self, role: Str) -> Frozen<List<Value>> {
+pub fn Value.expect_list(self, role: Str) -> Frozen<List<Value>> {
   if self is :list(items) { items } else { fail wrong_type(role, "a list", self) }
 }
 

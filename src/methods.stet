@@ -1,9 +1,10 @@
-// What a template can ask of a value after a dot, as in `lan.subnet(24, 2)`.
+// What a template can ask of a value after a dot: a record's field, or a method such as
+// `lan.subnet(24, 2)`.
 import ./ipv4 { Address, Length, Prefix, block_size, holds, is_same_block }
 import ./operators
 import ./values { Mistake, Value, wrong_type }
 
-pub table Member | argument_count: Size | usage: Str {
+pub table Method | argument_count: Size | usage: Str {
   subnet         | 2                    | ".subnet(LENGTH, NUMBER)"
   subnet_count   | 1                    | ".subnet_count(LENGTH)"
   next           | 1                    | ".next(LENGTH)"
@@ -28,14 +29,14 @@ spec fn is_address(value: Value, position: Int, parent: Prefix?) -> Bool {
 }
 
 pub fn get(target: Value, name: Str, arguments: [Value]) -> Value {
-  // A field is given as it's stored, and any other name means the member of that name.
+  // A field is given as it's stored, and any other name means the method of that name.
   claim if succeeds and target is :record(fields) {
     fields.get(name) is some(field) and identical(result, field)
   }
 
   claim if target is not :record(_) {
-    if Member.from_name(name) is some(member) and arguments.size == member.argument_count {
-      if call(target, member, arguments) returns answer {
+    if Method.from_name(name) is some(method) and arguments.size == method.argument_count {
+      if call(target, method, arguments) returns answer {
         succeeds and identical(result, answer)
       } else {
         fails
@@ -45,7 +46,7 @@ pub fn get(target: Value, name: Str, arguments: [Value]) -> Value {
     }
   }
 
-  // No member, even one that's added later, gives a way out of the prefix that it's asked of,
+  // No method, even one that's added later, gives a way out of the prefix that it's asked of,
   // except that `.next` is held to that prefix's own parent.
   claim if succeeds and target is :prefix(parent) and result is :address(found) {
     found.parent is none or found.parent == parent
@@ -59,7 +60,7 @@ pub fn get(target: Value, name: Str, arguments: [Value]) -> Value {
   }
 
   if target is :record(fields) {
-    field = fields.get(name) else fail no_member(target, name)
+    field = fields.get(name) else fail nothing_named(target, name)
     if not arguments.is_empty() {
       fail Mistake { message: "the field `{name}` takes no arguments" }
     }
@@ -67,28 +68,28 @@ pub fn get(target: Value, name: Str, arguments: [Value]) -> Value {
     return field
   }
 
-  member = Member.from_name(name) else fail no_member(target, name)
-  if arguments.size != member.argument_count {
-    fail Mistake { message: "`.{name}` is written `{member.usage}`" }
+  method = Method.from_name(name) else fail nothing_named(target, name)
+  if arguments.size != method.argument_count {
+    fail Mistake { message: "`.{name}` is written `{method.usage}`" }
   }
 
-  call(target, member, arguments)
+  call(target, method, arguments)
 }
 
-fn call(target: Value, member: Member, arguments: [Value]) -> Value {
-  require arguments.size == member.argument_count
+fn call(target: Value, method: Method, arguments: [Value]) -> Value {
+  require arguments.size == method.argument_count
 
   // Nothing stands in for a prefix.
-  claim if succeeds and member is not :size | :contains | :within | :as_prefix | :join | :text {
+  claim if succeeds and method is not :size | :contains | :within | :as_prefix | :join | :text {
     target is :prefix(_)
   }
 
-  claim if succeeds and member is :size | :contains { target is :prefix(_) | :list(_) }
-  claim if succeeds and member is :overlaps | :within { arguments[0] is :prefix(_) }
+  claim if succeeds and method is :size | :contains { target is :prefix(_) | :list(_) }
+  claim if succeeds and method is :overlaps | :within { arguments[0] is :prefix(_) }
 
   // A subnet or an address is given exactly when it's inside its parent, and is the one that was
   // asked for. An address is then held to that parent, whichever it had before.
-  claim if member is :subnet {
+  claim if method is :subnet {
     if target is :prefix(parent)
         and arguments is [:number(length), :number(index)]
         and parent.subnet(length, index) is some(wanted) {
@@ -98,7 +99,7 @@ fn call(target: Value, member: Member, arguments: [Value]) -> Value {
     }
   }
 
-  claim if member is :next {
+  claim if method is :next {
     if target is :prefix(earlier)
         and arguments is [:number(length)]
         and 0 <= length <= 32
@@ -109,7 +110,7 @@ fn call(target: Value, member: Member, arguments: [Value]) -> Value {
     }
   }
 
-  claim if member is :address {
+  claim if method is :address {
     if target is :prefix(parent)
         and arguments is [:number(index)]
         and holds(parent, parent.first + index) {
@@ -119,7 +120,7 @@ fn call(target: Value, member: Member, arguments: [Value]) -> Value {
     }
   }
 
-  claim if member is :within {
+  claim if method is :within {
     if target is :address(loose)
         and arguments is [:prefix(parent)]
         and holds(parent, loose.position) {
@@ -129,24 +130,24 @@ fn call(target: Value, member: Member, arguments: [Value]) -> Value {
     }
   }
 
-  claim if member is :first and target is :prefix(parent) {
+  claim if method is :first and target is :prefix(parent) {
     succeeds and is_address(result, parent.first, parent)
   }
 
-  claim if member is :last and target is :prefix(parent) {
+  claim if method is :last and target is :prefix(parent) {
     succeeds and is_address(result, parent.first + block_size(parent.length) - 1, parent)
   }
 
   // A mask is in no prefix, so nothing can be added to it.
-  claim if member is :netmask and target is :prefix(parent) {
+  claim if method is :netmask and target is :prefix(parent) {
     succeeds and is_address(result, (1 << 32) - block_size(parent.length), none)
   }
 
-  claim if member is :wildcard and target is :prefix(parent) {
+  claim if method is :wildcard and target is :prefix(parent) {
     succeeds and is_address(result, block_size(parent.length) - 1, none)
   }
 
-  claim if member is :as_prefix and target is :address(host) {
+  claim if method is :as_prefix and target is :address(host) {
     succeeds
       and result is :prefix(found)
       and found.first == host.position
@@ -156,7 +157,7 @@ fn call(target: Value, member: Member, arguments: [Value]) -> Value {
 
   // Templates guard their own plans with these, in an `assert`.
   claim if target is :prefix(prefix) {
-    match (member, arguments) {
+    match (method, arguments) {
       (:length, _) => succeeds and result == :number(prefix.length)
       (:size, _) => succeeds and result == :number(prefix.size())
       (:subnet_count, [:number(length)]) => if prefix.subnet_count(length) is some(count) {
@@ -173,46 +174,56 @@ fn call(target: Value, member: Member, arguments: [Value]) -> Value {
 
   // Those are all the ways to get an address or a prefix.
   claim if succeeds and result is :address(_) {
-    member is :address | :within | :first | :last | :netmask | :wildcard
+    method is :address | :within | :first | :last | :netmask | :wildcard
   }
 
-  claim if succeeds and result is :prefix(_) { member is :subnet | :next | :as_prefix }
+  claim if succeeds and result is :prefix(_) { method is :subnet | :next | :as_prefix }
 
-  role = "what comes before `.{member.name}`"
-  match member {
+  role = "what comes before `.{method.name}`"
+  match method {
     :subnet => {
-      parent = target.as_prefix(role)
-      length = arguments[0].as_number("a subnet's length")
-      :prefix(subnet(parent, length, arguments[1].as_number("a subnet's number")))
+      parent = target.expect_prefix(role)
+      length = arguments[0].expect_number("a subnet's length")
+      :prefix(subnet(parent, length, arguments[1].expect_number("a subnet's number")))
     }
     :subnet_count => {
-      :number(subnet_count(target.as_prefix(role), arguments[0].as_number("a subnet's length")))
+      :number(
+        subnet_count(target.expect_prefix(role), arguments[0].expect_number("a subnet's length"))
+      )
     }
-    :next => :prefix(next(target.as_prefix(role), arguments[0].as_number("a prefix's length")))
+    :next =>
+      :prefix(next(target.expect_prefix(role), arguments[0].expect_number("a prefix's length")))
     :address => {
-      :address(address(target.as_prefix(role), arguments[0].as_number("an address's number")))
+      :address(
+        address(target.expect_prefix(role), arguments[0].expect_number("an address's number"))
+      )
     }
-    :first => :address(target.as_prefix(role).first_address())
-    :last => :address(target.as_prefix(role).last_address())
-    :length => :number(target.as_prefix(role).length)
-    :netmask => :address(target.as_prefix(role).netmask())
-    :wildcard => :address(target.as_prefix(role).wildcard())
+    :first => :address(target.expect_prefix(role).first_address())
+    :last => :address(target.expect_prefix(role).last_address())
+    :length => :number(target.expect_prefix(role).length)
+    :netmask => :address(target.expect_prefix(role).netmask())
+    :wildcard => :address(target.expect_prefix(role).wildcard())
     :overlaps => {
-      :bool(target.as_prefix(role).overlaps(arguments[0].as_prefix("the argument of `.overlaps`")))
+      :bool(
+        target.expect_prefix(role)
+          .overlaps(arguments[0].expect_prefix("the argument of `.overlaps`"))
+      )
     }
     :size =>
-      :number(if target is :list(items) { items.size } else { target.as_prefix(role).size() })
+      :number(if target is :list(items) { items.size } else { target.expect_prefix(role).size() })
     :contains => :bool(match target {
       :list(items) => items.count(item => operators.are_equal(item, arguments[0])) > 0
-      else => contains(target.as_prefix(role), arguments[0])
+      else => contains(target.expect_prefix(role), arguments[0])
     })
     :within => {
-      :address(within(target.as_address(role), arguments[0].as_prefix("the argument of `.within`")))
+      :address(
+        within(target.expect_address(role), arguments[0].expect_prefix("the argument of `.within`"))
+      )
     }
-    :as_prefix => :prefix(target.as_address(role).as_prefix())
+    :as_prefix => :prefix(target.expect_address(role).as_prefix())
     :join => {
-      parts = target.as_list(role).map(item => item.printed())
-      :text(parts.join(arguments[0].as_text("a separator")))
+      parts = target.expect_list(role).map(item => item.printed())
+      :text(parts.join(arguments[0].expect_text("a separator")))
     }
     :text => :text(target.printed())
   }
@@ -265,6 +276,6 @@ fn contains(prefix: Prefix, other: Value) -> Bool {
   }
 }
 
-fn no_member(target: Value, name: Str) -> Mistake {
+fn nothing_named(target: Value, name: Str) -> Mistake {
   Mistake { message: "{target.described()} has no `.{name}`" }
 }
