@@ -1,5 +1,5 @@
 // Expands a template for one site.
-import ./checked { CheckedSite }
+import ./views { SiteView }
 import ./directives { Loop, Piece }
 import ./drafts { Draft, Limits, OverLimit }
 import ./evaluator { Miscalculation, Scope, evaluate, evaluate_as }
@@ -47,8 +47,8 @@ pub fn render(main: Linked, site: Site, peers: Peers?, limits: Limits = Limits {
   claim never uses values.conform except [Frame.receive]
 
   var output = Draft(limits)
-  var checked = CheckedSite(site, peers)
-  expand(main, [], edit checked, edit output) catch TooDeep(_) { panic("no block is open yet") }
+  var view = SiteView(site, peers)
+  expand(main, [], edit view, edit output) catch TooDeep(_) { panic("no block is open yet") }
   if output.text.bytes.all(byte => blank_bytes.has(byte)) {
     fail Problem {
       message: "the configuration from {main.template.source.path} is empty",
@@ -77,14 +77,9 @@ spec fn is_untroubled() -> Bool {
   Source.problem never called and Frame.include never failed Problem(_)
 }
 
-fn expand(
-  linked: Linked,
-  arguments: [(Text, Value)],
-  edit checked: CheckedSite,
-  edit output: Draft,
-) {
+fn expand(linked: Linked, arguments: [(Text, Value)], edit view: SiteView, edit output: Draft) {
   claim if succeeds {
-    adds(old output, output, expansion.of(linked, checked.given(), arguments))
+    adds(old output, output, expansion.of(linked, view.given(), arguments))
   }
 
   claim if fails Problem(problem) {
@@ -96,14 +91,12 @@ fn expand(
   var frame = Frame { template: linked.template, included: linked.included, scope: Scope() }
 
   for at, input in linked.template.inputs {
-    invariant frame.sees(
-      expansion.of_inputs(linked.template.inputs[..at], checked.given(), arguments)
-    )
+    invariant frame.sees(expansion.of_inputs(linked.template.inputs[..at], view.given(), arguments))
 
-    frame.define(input.line, input.name, frame.receive(input, arguments, edit checked))
+    frame.define(input.line, input.name, frame.receive(input, arguments, edit view))
   }
 
-  frame.run_block(linked.template.body, edit checked, edit output)
+  frame.run_block(linked.template.body, edit view, edit output)
 }
 
 // Whether there's an output that's wanted, and it's just what the draft has gained.
@@ -117,11 +110,11 @@ spec fn adds(before: Draft, after: Draft, wanted: Output?) -> Bool {
 // A template that's being expanded, and the variables that it can see.
 type Frame { template: read Template, included: [Frozen<Linked>], scope: Scope }
 
-spec fn Frame.context(self, checked: CheckedSite) -> Context {
+spec fn Frame.context(self, view: SiteView) -> Context {
   Context {
     includes: @template.includes,
     included: @included,
-    given: checked.given(),
+    given: view.given(),
     scope: @variables(),
   }
 }
@@ -138,15 +131,9 @@ spec fn Frame.still_has(self, outer: [meaning.Variable]) -> Bool {
 }
 
 // Returns a declared variable's value, checked against its type.
-fn Frame.receive(
-  self,
-  input: Input,
-  arguments: [(Text, Value)],
-  edit checked: CheckedSite,
-) -> Value {
+fn Frame.receive(self, input: Input, arguments: [(Text, Value)], edit view: SiteView) -> Value {
   claim if succeeds {
-    expansion.of_input(input, checked.given(), arguments) is some(wanted)
-      and identical(result, wanted)
+    expansion.of_input(input, view.given(), arguments) is some(wanted) and identical(result, wanted)
   }
 
   claim if fails Problem(problem) {
@@ -164,23 +151,23 @@ fn Frame.receive(
       }
     }
     :site => {
-      found = checked.get(input.field()) catch Mistake(mistake) {
-        definition = checked.site.definition(input.name) else panic("the site has this variable")
+      found = view.get(input.field()) catch Mistake(mistake) {
+        definition = view.site.definition(input.name) else panic("the site has this variable")
         fail @template.source.problem(input.line, mistake.message).with_step(definition)
       }
 
       found else fail @template.source.problem(
         input.line,
-        "{checked.site.path()} doesn't define `{input.name}`",
+        "{view.site.path()} doesn't define `{input.name}`",
       )
     }
-    :peers(fields) => @receive_peers(input.line, fields, edit checked)
+    :peers(fields) => @receive_peers(input.line, fields, edit view)
   }
 }
 
-fn Frame.receive_peers(self, line: Int, fields: List<Field>, edit checked: CheckedSite) -> Value {
+fn Frame.receive_peers(self, line: Int, fields: List<Field>, edit view: SiteView) -> Value {
   claim if succeeds {
-    checked.peers is some(known) and identical(known.wanted(fields), some(result))
+    view.peers is some(known) and identical(known.wanted(fields), some(result))
   }
 
   claim if fails Problem(problem) {
@@ -189,7 +176,7 @@ fn Frame.receive_peers(self, line: Int, fields: List<Field>, edit checked: Check
     is_untroubled()
   }
 
-  listed = checked.get_peers(fields) catch Fault(fault) {
+  listed = view.get_peers(fields) catch Fault(fault) {
     problem = @template.source.problem(line, fault.message)
     fail if fault.step is some(step) { problem.with_step(step) } else { problem }
   }
@@ -200,12 +187,12 @@ fn Frame.receive_peers(self, line: Int, fields: List<Field>, edit checked: Check
   )
 }
 
-fn Frame.run_block(edit self, body: [Statement], edit checked: CheckedSite, edit output: Draft) {
+fn Frame.run_block(edit self, body: [Statement], edit view: SiteView, edit output: Draft) {
   from constants
   max_depth expressions.max_nesting
   claim if succeeds { @sees(old @variables()) }
   claim if succeeds {
-    (old @context(checked)).block(body) is some(done) and adds(old output, output, done.output)
+    (old @context(view)).block(body) is some(done) and adds(old output, output, done.output)
   }
 
   claim if fails Problem(problem) {
@@ -218,11 +205,11 @@ fn Frame.run_block(edit self, body: [Statement], edit checked: CheckedSite, edit
   for at, statement in body {
     // A statement only adds variables, which is why forgetting the newest ends the block's scope.
     invariant @still_has(old @variables())
-    invariant (old @context(checked)).block(body[..at]) is some(done)
+    invariant (old @context(view)).block(body[..at]) is some(done)
       and adds(old output, output, done.output)
       and @sees(done.scope)
 
-    @run(statement, edit checked, edit output) catch e {
+    @run(statement, edit view, edit output) catch e {
       match e {
         Problem(problem) => fail problem
         Miscalculation(mistake) => fail @locate(statement.line, mistake)
@@ -235,11 +222,11 @@ fn Frame.run_block(edit self, body: [Statement], edit checked: CheckedSite, edit
   @forget_after(outer_size)
 }
 
-fn Frame.run(edit self, statement: Statement, edit checked: CheckedSite, edit output: Draft) {
+fn Frame.run(edit self, statement: Statement, edit view: SiteView, edit output: Draft) {
   from constants
   claim if succeeds { @still_has(old @variables()) }
   claim if succeeds {
-    (old @context(checked)).statement(statement) is some(done)
+    (old @context(view)).statement(statement) is some(done)
       and adds(old output, output, done.output)
       and @sees(done.scope)
   }
@@ -256,20 +243,13 @@ fn Frame.run(edit self, statement: Statement, edit checked: CheckedSite, edit ou
     :assert(condition, message) => if not @is_true(condition) {
       fail evaluator.explain(Mistake { message }, condition, @scope)
     }
-    :include(index) =>
-      @include(@template.includes[index], @included[index], edit checked, edit output)
-    :repeat(header, body) => @repeat(statement.line, header, body, edit checked, edit output)
-    :choose(branches) => @choose(branches, edit checked, edit output)
+    :include(index) => @include(@template.includes[index], @included[index], edit view, edit output)
+    :repeat(header, body) => @repeat(statement.line, header, body, edit view, edit output)
+    :choose(branches) => @choose(branches, edit view, edit output)
   }
 }
 
-fn Frame.include(
-  self,
-  include: Include,
-  linked: Linked,
-  edit checked: CheckedSite,
-  edit output: Draft,
-) {
+fn Frame.include(self, include: Include, linked: Linked, edit view: SiteView, edit output: Draft) {
   proved require any at, each in @included {
     @template.includes.get(at) is some(own)
       and own.line == include.line
@@ -282,7 +262,7 @@ fn Frame.include(
 
   claim if succeeds {
     meaning.of_bindings(include.arguments, @variables()) is some(given)
-      and adds(old output, output, expansion.of(linked, checked.given(), given))
+      and adds(old output, output, expansion.of(linked, view.given(), given))
   }
 
   claim if fails Problem(problem) {
@@ -292,17 +272,17 @@ fn Frame.include(
   }
 
   arguments = include.arguments.map(given => (given.name, evaluate(given.value, @scope)))
-  expand(linked, arguments, edit checked, edit output) catch Problem(problem) {
+  expand(linked, arguments, edit view, edit output) catch Problem(problem) {
     variables = arguments.map(((name, value)) => value.assigned_to(name))
     fail problem.with_step(@template.source.step(:included_from, include.line, variables))
   }
 }
 
-fn Frame.choose(edit self, branches: [Branch], edit checked: CheckedSite, edit output: Draft) {
+fn Frame.choose(edit self, branches: [Branch], edit view: SiteView, edit output: Draft) {
   from constants
   claim if succeeds { @sees(old @variables()) }
   claim if succeeds {
-    adds(old output, output, (old @context(checked)).choose(branches))
+    adds(old output, output, (old @context(view)).choose(branches))
   }
 
   claim if fails Problem(problem) {
@@ -312,9 +292,9 @@ fn Frame.choose(edit self, branches: [Branch], edit checked: CheckedSite, edit o
   }
 
   for at, branch in branches {
-    invariant @context(checked).choose(branches[at..]) == @context(checked).choose(branches)
+    invariant @context(view).choose(branches[at..]) == @context(view).choose(branches)
 
-    if @is_taken(branch) { return @run_block(branch.body, edit checked, edit output) }
+    if @is_taken(branch) { return @run_block(branch.body, edit view, edit output) }
   }
 }
 
@@ -334,11 +314,11 @@ fn Frame.repeat(
   line: Int,
   header: Loop,
   body: [Statement],
-  edit checked: CheckedSite,
+  edit view: SiteView,
   edit output: Draft,
 ) {
   from constants
-  spec outer = old @context(checked)
+  spec outer = old @context(view)
   claim if succeeds {
     @sees(outer.scope) and adds(old output, output, outer.repeat(header, body))
   }
@@ -356,7 +336,7 @@ fn Frame.repeat(
         invariant @sees(outer.scope)
         invariant adds(old output, output, outer.over_items(header, body, items[..count]))
 
-        @run_turn(line, header, count, item, body, edit checked, edit output)
+        @run_turn(line, header, count, item, body, edit view, edit output)
       }
     }
     :numbers(start, end) => {
@@ -366,7 +346,7 @@ fn Frame.repeat(
         invariant @sees(outer.scope)
         invariant adds(old output, output, outer.over_numbers(header, body, first, number - 1))
 
-        @run_turn(line, header, number - first, :number(number), body, edit checked, edit output)
+        @run_turn(line, header, number - first, :number(number), body, edit view, edit output)
       }
     }
   }
@@ -379,13 +359,13 @@ fn Frame.run_turn(
   count: Int,
   item: Value,
   body: [Statement],
-  edit checked: CheckedSite,
+  edit view: SiteView,
   edit output: Draft,
 ) {
   from constants
   claim if succeeds { @sees(old @variables()) }
   claim if succeeds {
-    adds(old output, output, (old @context(checked)).turn(header, body, count, item))
+    adds(old output, output, (old @context(view)).turn(header, body, count, item))
   }
 
   claim if fails Problem(problem) {
@@ -398,7 +378,7 @@ fn Frame.run_turn(
   outer_size = @scope.size
   if header.counter is some(counter) { @define(line, counter, :number(count)) }
   @define(line, header.item, item)
-  @run_block(body, edit checked, edit output) catch Problem(problem) {
+  @run_block(body, edit view, edit output) catch Problem(problem) {
     fail problem.with_step(@template.source.step(:in_loop, line, [item.assigned_to(header.item)]))
   }
 

@@ -1,4 +1,6 @@
-// Checks a site's variable, or lists its peers, the first time that a template needs it. Doing so
+// What one site's templates can see: its variables and its peers, as they declare them.
+//
+// A variable is checked, or the peers are listed, the first time that a template needs it. Doing so
 // on every include would check a long list again on each turn of a loop over it, and doing so up
 // front would make every spoke pay for its hub's peers.
 import ./expansion { Given }
@@ -8,7 +10,7 @@ import ./values { Field, Value }
 
 // `passed` has the declarations that the site is known to satisfy, and the value that each gets.
 // `listed` has the same for `% peers`. `peers` is none if no fleet was given.
-pub type CheckedSite {
+pub type SiteView {
   pub readonly site: read Site,
   pub readonly peers: Peers?,
   passed: Map<Field, Value> = Map(),
@@ -24,16 +26,16 @@ pub type CheckedSite {
     @peers is some(known) and identical(known.wanted(fields), some(kept))
   }
 
-pub fn CheckedSite.new(site: Site, peers: Peers?) -> CheckedSite {
+pub fn SiteView.new(site: Site, peers: Peers?) -> SiteView {
   claim identical(result.site, site) and identical(result.peers, peers)
 
-  CheckedSite { site, peers }
+  SiteView { site, peers }
 }
 
-pub spec fn CheckedSite.given(self) -> Given { expansion.given(@site, @peers) }
+pub spec fn SiteView.given(self) -> Given { expansion.given(@site, @peers) }
 
 // Returns none if the site doesn't define the variable, and fails if it has another type.
-pub fn CheckedSite.get(edit self, field: Field) -> Value? {
+pub fn SiteView.get(edit self, field: Field) -> Value? {
   if @passed.get(field) is some(kept) { return kept }
 
   value = values.conform(try @site.get(field.name), field.type, field.name)
@@ -42,7 +44,7 @@ pub fn CheckedSite.get(edit self, field: Field) -> Value? {
 }
 
 // Returns none if there's no fleet, and fails if a peer is at fault.
-pub fn CheckedSite.get_peers(edit self, fields: List<Field>) -> Value? {
+pub fn SiteView.get_peers(edit self, fields: List<Field>) -> Value? {
   if @listed.get(fields) is some(kept) { return kept }
 
   list = (try @peers).list(fields)
