@@ -4,22 +4,22 @@ import io
 import ./includes { Linked, Unreadable }
 import ./peers { Fleet }
 import ./problems { Problem, Source }
+import ./refusals { Refusal }
 import ./sites { Site }
 
 // All that's read before any site is expanded. `paths` has every file that it came from.
 pub data Loaded { template: Linked, fleet: Frozen<Fleet>? = none, paths: List<Path> }
 
-// A site file was given in the template's place. It would pass for a template of plain lines.
-pub data Misplaced { site: Text }
-
-// A file was given as a site, but nothing would have told it from a template.
-pub data Misnamed { file: Text }
-
 pub const site_suffix = ".site"
 
+// Only its name tells a site file from a template, since it would pass for one of plain lines.
 pub fn check_site_suffixes(files: [cli.File]) {
   for file in files {
-    if not file.text().ends_with(site_suffix) { fail Misnamed { file: file.text() } }
+    if not file.text().ends_with(site_suffix) {
+      fail Refusal {
+        message: "{file.text()} isn't a site file, since its name doesn't end in .site",
+      }
+    }
   }
 }
 
@@ -29,7 +29,9 @@ pub fn check_site_suffixes(files: [cli.File]) {
 // An include that names a site file is refused unread. `check_refused` gets its path, and may fail
 // with a better reason.
 pub fn load_template<E>(file: cli.File, check_refused: fn(Path) fails E) -> Loaded {
-  if file.text().ends_with(site_suffix) { fail Misplaced { site: file.text() } }
+  if file.text().ends_with(site_suffix) {
+    fail Refusal { message: "{file.text()} is a site file, but the template has to come first" }
+  }
 
   main_name = file_name(file)
   folder = file.setting().parent_folder()

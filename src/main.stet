@@ -2,12 +2,13 @@
 import cli
 import io
 import ./expansion
-import ./inputs { Loaded, Misnamed, Misplaced, load_template, site_name }
-import ./outputs { Clash }
+import ./inputs { Loaded, load_template, site_name }
+import ./outputs
 import ./peers { Peers }
 import ./problems { Problem }
+import ./refusals { Refusal }
 import ./renderer
-import ./rosters { WrongFleet }
+import ./rosters
 
 // Expands a firewall configuration template with each site's variables.
 type Command =
@@ -96,20 +97,8 @@ fn main() -> u8 {
         complain("no site gets output from a broken template")
         exit_mistake
       }
-      Misplaced(misplaced) => {
-        complain("{misplaced.site} is a site file, but the template has to come first")
-        exit_usage
-      }
-      Misnamed(misnamed) => {
-        complain("{misnamed.file} isn't a site file, since its name doesn't end in .site")
-        exit_usage
-      }
-      WrongFleet(wrong) => {
-        complain(wrong.message)
-        exit_usage
-      }
-      Clash(clash) => {
-        complain("{clash.message}, so nothing was saved")
+      Refusal(refusal) => {
+        complain(refusal.message)
         exit_usage
       }
     }

@@ -2,9 +2,7 @@
 import cli
 import unicode
 import ./inputs { identity, site_name }
-
-// A reason to save nothing at all.
-pub data Clash { message: Text }
+import ./refusals { Refusal }
 
 pub fn path_for(folder: Path, site: cli.File) -> Path { "{folder}/{site_name(site)}.conf" }
 
@@ -23,7 +21,7 @@ pub fn check_names(sites: [cli.File]) {
   var taken = Map<Text, Text>()
   for site in sites {
     if taken.put(unicode.name_key(site_name(site)), site.text()) is some(other) {
-      fail Clash { message: "{other} and {site.text()} are both the site {site_name(site)}" }
+      fail nothing_saved("{other} and {site.text()} are both the site {site_name(site)}")
     }
   }
 }
@@ -35,7 +33,9 @@ pub fn check_inputs_are_kept(folder: Path, loaded: [Path], sites: [cli.File]) {
   kept.extend(sites.filter_map(site => identity(site.path())))
   for site in sites {
     if identity(path_for(folder, site)) is some(existing) and kept.has(existing) {
-      fail Clash { message: "{shown_path_for(folder, site)} is a template or a site file" }
+      fail nothing_saved("{shown_path_for(folder, site)} is a template or a site file")
     }
   }
 }
+
+fn nothing_saved(reason: Str) -> Refusal { Refusal { message: "{reason}, so nothing was saved" } }

@@ -6,6 +6,7 @@ import ./includes { Linked }
 import ./inputs { identity, site_name, site_suffix }
 import ./peers { File, Fleet, Member }
 import ./problems { Problem }
+import ./refusals { Refusal }
 import ./sites
 
 // The fleet's files, in byte order of their sites' names.
@@ -17,9 +18,6 @@ pub type Roster { folder: cli.File, entries: List<Entry> }
 // `shown` is how messages name the file.
 data Entry { name: Text, path: Path, shown: Text }
 
-// A reason to expand no site at all.
-pub data WrongFleet { message: Text }
-
 pub fn list(folder: cli.File) -> Roster {
   // No site file in the folder is left out.
   claim after io.list_names returned file_names {
@@ -27,7 +25,7 @@ pub fn list(folder: cli.File) -> Roster {
   }
 
   file_names = io.list_names(folder.path()) catch e {
-    fail WrongFleet { message: "can't list the fleet: {e.unquoted()}" }
+    fail Refusal { message: "can't list the fleet: {e.unquoted()}" }
   }
 
   var entries = List<Entry>()
@@ -79,11 +77,11 @@ fn check_distinct(entries: [Entry]) {
   var names = Map<Text, Text>(), files = Map<(Int, Int), Text>()
   for entry in entries {
     if names.put(unicode.name_key(entry.name), entry.shown) is some(other) {
-      fail WrongFleet { message: "{other} and {entry.shown} are both the site {entry.name}" }
+      fail Refusal { message: "{other} and {entry.shown} are both the site {entry.name}" }
     }
 
     if identity(entry.path) is some(file) and files.put(file, entry.shown) is some(other) {
-      fail WrongFleet { message: "{other} and {entry.shown} are the same file" }
+      fail Refusal { message: "{other} and {entry.shown} are the same file" }
     }
   }
 }
@@ -91,7 +89,7 @@ fn check_distinct(entries: [Entry]) {
 // Fails unless this is the fleet's file of that name.
 pub fn Roster.check_site(self, site: cli.File) {
   name = site_name(site)
-  entry = @entries.first_where(each => each.name == name) else fail WrongFleet {
+  entry = @entries.first_where(each => each.name == name) else fail Refusal {
     message: "{site.text()} isn't in the fleet, since {@folder.text()} has no site {name}",
   }
 
@@ -103,7 +101,7 @@ pub fn Roster.check_site(self, site: cli.File) {
   }
 
   if not is_same {
-    fail WrongFleet { message: "{site.text()} isn't the fleet's file, which is {entry.shown}" }
+    fail Refusal { message: "{site.text()} isn't the fleet's file, which is {entry.shown}" }
   }
 }
 
@@ -112,7 +110,7 @@ pub fn Roster.check_templates(self, templates: [Path]) {
   files = Set.of(templates.filter_map(identity))
   for entry in @entries {
     if identity(entry.path) is some(file) and files.has(file) {
-      fail WrongFleet { message: "{entry.shown} is in the fleet, so it can't be a template" }
+      fail Refusal { message: "{entry.shown} is in the fleet, so it can't be a template" }
     }
   }
 }
