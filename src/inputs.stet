@@ -91,9 +91,12 @@ fn file_name(file: cli.File) -> Str {
   after else before
 }
 
+// Two paths lead to the same file if they have the same one of these.
+pub data FileId { device: Int, inode: Int }
+
 // A path that can't be looked up can't be read or saved either, and that's reported when it's
 // tried.
-pub fn identity(path: Path) -> (Int, Int)? {
+pub fn identity(path: Path) -> FileId? {
   stat = try (io.stat(path) catch _ { none })
-  (stat.device, stat.inode)
+  FileId { device: stat.device, inode: stat.inode }
 }

@@ -1,7 +1,7 @@
 // Finds the fleet's files in its folder, checks them against the command line, and reads them.
 import cli
 import io
-import unicode
+import ./clashes { SiteFile }
 import ./includes { Linked }
 import ./inputs { identity, site_name, site_suffix }
 import ./peers { File, Fleet, Member }
@@ -10,13 +10,10 @@ import ./refusals { Refusal }
 import ./sites
 
 // The fleet's files, in byte order of their sites' names.
-pub type Roster { folder: cli.File, entries: List<Entry> }
+pub type Roster { folder: cli.File, entries: List<SiteFile> }
   claim every later in 0..@entries.size, earlier in 0..later {
     @entries[earlier].name < @entries[later].name
   }
-
-// `shown` is how messages name the file.
-data Entry { name: Text, path: Path, shown: Text }
 
 pub fn list(folder: cli.File) -> Roster {
   // No site file in the folder is left out.
@@ -28,7 +25,7 @@ pub fn list(folder: cli.File) -> Roster {
     fail Refusal { message: "can't list the fleet: {e.unquoted()}" }
   }
 
-  var entries = List<Entry>()
+  var entries = List<SiteFile>()
   for at, file_name in file_names {
     invariant covers(entries, folder, file_names[..at])
 
@@ -38,7 +35,7 @@ pub fn list(folder: cli.File) -> Roster {
 
     path = path_in(folder, file_name)
     shown: Text = "{folder.text().trim_suffix("/")}/{file_name}"
-    entries.push(Entry { name: file_name.trim_suffix(site_suffix), path, shown })
+    entries.push(SiteFile { name: file_name.trim_suffix(site_suffix), path, shown })
   }
 
   // The files' own order won't do, since rio-2.site comes before rio.site.
@@ -47,7 +44,7 @@ pub fn list(folder: cli.File) -> Roster {
   Roster { folder, entries }
 }
 
-spec fn covers(entries: [Entry], folder: cli.File, file_names: [Text]) -> Bool {
+spec fn covers(entries: [SiteFile], folder: cli.File, file_names: [Text]) -> Bool {
   every file_name in file_names {
     if file_name.ends_with(".site") and not file_name.starts_with(".") {
       (any entry in entries { entry.name == file_name.trim_suffix(".site") })
@@ -67,23 +64,11 @@ fn is_folder(folder: cli.File, file_name: Text) -> Bool {
   (io.stat(path_in(folder, file_name)) catch _ { none }) is some(stat) and stat.kind is :folder
 }
 
-fn check_distinct(entries: [Entry]) {
-  claim if succeeds {
-    every later in 0..entries.size, earlier in 0..later {
-      entries[earlier].name != entries[later].name
-    }
-  }
-
-  var names = Map<Text, Text>(), files = Map<(Int, Int), Text>()
-  for entry in entries {
-    if names.put(unicode.name_key(entry.name), entry.shown) is some(other) {
-      fail Refusal { message: "{other} and {entry.shown} are both the site {entry.name}" }
-    }
-
-    if identity(entry.path) is some(file) and files.put(file, entry.shown) is some(other) {
-      fail Refusal { message: "{other} and {entry.shown} are the same file" }
-    }
-  }
+// Fails for the first entry that has an earlier one's name or file.
+fn check_distinct(entries: [SiteFile]) {
+  same_name = clashes.find_repeated_name(entries)
+  same_file = clashes.find_repeated_file(entries[..same_name?.at else entries.size])
+  if (same_file else same_name) is some(repeat) { fail Refusal { message: repeat.message } }
 }
 
 // Fails unless this is the fleet's file of that name.
@@ -107,11 +92,8 @@ pub fn Roster.check_site(self, site: cli.File) {
 
 // A site file would pass for a template of plain lines, and give out its private variables.
 pub fn Roster.check_templates(self, templates: [Path]) {
-  files = Set.of(templates.filter_map(identity))
-  for entry in @entries {
-    if identity(entry.path) is some(file) and files.has(file) {
-      fail Refusal { message: "{entry.shown} is in the fleet, so it can't be a template" }
-    }
+  if clashes.find_same_file(@paths(), templates) is some(at) {
+    fail Refusal { message: "{@entries[at].shown} is in the fleet, so it can't be a template" }
   }
 }
 
@@ -124,11 +106,11 @@ pub fn Roster.read(self, template: Linked) -> Fleet {
   claim io.read_text.calls.size == @entries.size
 
   declared = template.declared_peers()
-  Fleet(@entries.map(entry => Member(entry.name, entry.read(), declared)))
+  Fleet(@entries.map(entry => Member(entry.name, read_entry(entry), declared)))
 }
 
-fn Entry.read(self) -> File {
-  File.parsed(sites.parse(inputs.read_source(@path, @shown))) catch Problem(problem) {
+fn read_entry(entry: SiteFile) -> File {
+  File.parsed(sites.parse(inputs.read_source(entry.path, entry.shown))) catch Problem(problem) {
     :broken(problem)
   }
 }
