@@ -2,6 +2,7 @@
 // include is refused even if it's in a branch that no site takes yet.
 import ./expressions
 import ./problems { Problem, Source }
+import ./sites { site_suffix }
 import ./templates { Include, Template }
 import ./values { Field }
 
@@ -42,8 +43,8 @@ fn Linked.collect_peers(self, edit found: Set<List<Field>>, edit visited: Set<Te
   for linked in @included { linked.collect_peers(edit found, edit visited) }
 }
 
-// The reason that a template's file couldn't be read.
-pub data Unreadable { message: Text }
+// An include names a site file, which is refused unread.
+pub data SiteInclude { name: Text, problem: Problem }
 
 // `open` has the names of the templates that are being linked, outermost first.
 type Linker { open: List<Text>, finished: Map<Text, Frozen<Linked>> = Map() }
@@ -65,8 +66,8 @@ spec fn Linker.continues(self, earlier: Linker) -> Bool {
 }
 
 // `name` is what an include would call the main template. `read_named` finds the others, and gets
-// each name only once.
-pub fn link(name: Str, source: Source, read_named: fn(Str) -> Source fails Unreadable) -> Linked {
+// each name only once. If it fails, the include's line is added to its problem.
+pub fn link(name: Str, source: Source, read_named: fn(Str) -> Source fails Problem) -> Linked {
   proved require not name.ends_with(".site")
   claim if succeeds {
     result.name == name
@@ -87,7 +88,7 @@ fn Linker.link_all(
   edit self,
   name: Str,
   take template: Template,
-  read_named: fn(Str) -> Source fails Unreadable,
+  read_named: fn(Str) -> Source fails Problem,
 ) -> Linked {
   proved require @open.has(name) and not name.ends_with(".site")
   claim if succeeds {
@@ -119,7 +120,7 @@ fn Linker.link_one(
   edit self,
   includer: Source,
   include: Include,
-  read_named: fn(Str) -> Source fails Unreadable,
+  read_named: fn(Str) -> Source fails Problem,
 ) -> Frozen<Linked> {
   max_depth expressions.max_nesting
   claim if succeeds { @continues(old self) and result.name == include.name }
@@ -133,12 +134,22 @@ fn Linker.link_one(
     fail includer.problem(include.line, "this include leads back to itself: {circle}")
   }
 
-  source = read_named(include.name) catch e { fail includer.problem(include.line, e.message) }
+  if include.name.ends_with(site_suffix) {
+    message: Text = "{include.name} is named as a site file, so it can't be included"
+    fail SiteInclude { name: include.name, problem: includer.problem(include.line, message) }
+  }
+
+  source = read_named(include.name) catch problem {
+    fail problem.with_step(includer.step(:at, include.line))
+  }
+
   @open.push(include.name)
-  linked = Frozen.of(
-    @link_all(include.name, templates.parse(source), read_named)
-  ) catch Problem(problem) {
-    fail problem.with_step(includer.step(:included_from, include.line))
+  linked = Frozen.of(@link_all(include.name, templates.parse(source), read_named)) catch e {
+    step = includer.step(:included_from, include.line)
+    match e {
+      Problem(problem) => fail problem.with_step(step)
+      SiteInclude(inner) => fail SiteInclude { ..inner, problem: inner.problem.with_step(step) }
+    }
   }
 
   _ = @open.pop()

@@ -2,8 +2,10 @@
 pub fn link_files(files: [(Text, Text)]) -> Linked {
   texts = Map.of_pairs(files)
   link(files[0].0, Source(files[0].0, files[0].1), name => {
-    Source(name, texts.get(name) else fail Unreadable { message: "no {name}" })
-  })
+    Source(name, texts.get(name) else fail Problem { message: "no {name}" })
+  }) catch SiteInclude(include) {
+    fail include.problem
+  }
 }
 
 // Returns the report of what's wrong with the files, if anything is.

@@ -2,7 +2,8 @@
 import cli
 import io
 import ./expansion
-import ./inputs { Loaded, load_template, site_name }
+import ./includes
+import ./inputs { Loaded, read_templates, site_name }
 import ./outputs
 import ./peers { Peers }
 import ./problems { Problem }
@@ -56,7 +57,9 @@ claim never uses renderer.render except [expand_site]
 
 fn main() -> u8 {
   // A script that checks the exit code never deploys after an error.
-  claim if result == 0 { nothing_failed() and inputs.load_template never failed }
+  claim if result == 0 {
+    nothing_failed() and inputs.read_templates never failed and includes.link never failed
+  }
 
   // Nor after a site that it named was skipped.
   claim after cli.read<Command> returned :write(_, named, _) {
@@ -126,11 +129,12 @@ fn load(template: cli.File, sites: [cli.File], fleet_folder: cli.File?) -> Loade
       and identical(fleet.value, members)
   }
 
-  roster = rosters.list(fleet_folder else return load_template(template, _ => {}))
+  roster = rosters.list(fleet_folder else return read_templates(template).finish())
   for site in sites { roster.check_site(site) }
 
-  loaded = load_template(template, path => roster.check_templates([path]))
-  roster.check_templates(loaded.paths)
+  reading = read_templates(template)
+  roster.check_templates(reading.paths())
+  loaded = reading.finish()
   fleet = Frozen.of(roster.read(loaded.template))
   Loaded { ..loaded, fleet, paths: loaded.paths + roster.paths() }
 }

@@ -5,8 +5,8 @@ pub type Source { pub readonly path: Text, pub readonly text: Text }
   // A crash can leave NULs in a file, so one that has any is never parsed.
   claim not @text.has('\0')
 
-// `trace` starts where the error happened, and works outward.
-pub data Problem { message: Text, trace: List<Step> }
+// `trace` starts where the error happened, and works outward. It's empty if that's on no line.
+pub data Problem { message: Text, trace: List<Step> = [] }
 
 // `variables` has the values that matter on this line, each written as `name = value`.
 pub data Step { relation: Relation, path: Text, line: Int, code: Text, variables: List<Text> }

@@ -50,10 +50,7 @@ pub fn render(main: Linked, site: Site, peers: Peers?, limits: Limits = Limits {
   var view = SiteView(site, peers)
   expand(main, [], edit view, edit output) catch TooDeep(_) { panic("no block is open yet") }
   if output.text.bytes.all(byte => blank_bytes.has(byte)) {
-    fail Problem {
-      message: "the configuration from {main.template.source.path} is empty",
-      trace: [],
-    }
+    fail Problem { message: "the configuration from {main.template.source.path} is empty" }
   }
 
   output.text

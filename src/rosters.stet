@@ -3,11 +3,11 @@ import cli
 import io
 import ./clashes { SiteFile }
 import ./includes { Linked }
-import ./inputs { identity, site_name, site_suffix }
+import ./inputs { identity, site_name }
 import ./peers { File, Fleet, Member }
 import ./problems { Problem }
 import ./refusals { Refusal }
-import ./sites
+import ./sites { site_suffix }
 
 // The fleet's files, in byte order of their sites' names.
 pub type Roster { folder: cli.File, entries: List<SiteFile> }

@@ -7,6 +7,8 @@ import ./literals
 import ./problems { Source, Step }
 import ./values { Value }
 
+pub const site_suffix = ".site"
+
 // The field that has a peer's name, which is why no shared variable can be called that.
 pub const name_field = "site"
 
