@@ -16,6 +16,9 @@ import ./values { Field, Mistake, Value }
 
 const blank_bytes = ascii_set(" \t\r\n")
 
+// What all of one site's templates share: what they can see, and what they've written.
+type Job { view: SiteView, output: Draft }
+
 // Returns the whole configuration, or fails with a Problem and gives none of it. `peers` is none if
 // no fleet was given.
 pub fn render(main: Linked, site: Site, peers: Peers?, limits: Limits = Limits {}) -> Text
@@ -46,14 +49,13 @@ pub fn render(main: Linked, site: Site, peers: Peers?, limits: Limits = Limits {
   claim never uses peers.Peers.list except [Frame.receive]
   claim never uses values.conform except [Frame.receive]
 
-  var output = Draft(limits)
-  var view = SiteView(site, peers)
-  expand(main, [], edit view, edit output) catch TooDeep(_) { panic("no block is open yet") }
-  if output.text.bytes.all(byte => blank_bytes.has(byte)) {
+  var job = Job { view: SiteView(site, peers), output: Draft(limits) }
+  expand(main, [], edit job) catch TooDeep(_) { panic("no block is open yet") }
+  if job.output.text.bytes.all(byte => blank_bytes.has(byte)) {
     fail Problem { message: "the configuration from {main.template.source.path} is empty" }
   }
 
-  output.text
+  job.output.text
 }
 
 // Whether this is the problem that was raised, with a step for each include that it came out of.
@@ -62,7 +64,7 @@ spec fn is_traced(problem: Problem, template: Template, included: [Frozen<Linked
     and every Source.problem returned raised {
       problem.message == raised.message and raised.trace.is_prefix_of(problem.trace)
     }
-    and every Frame.include(frame, include, _, _, _) failed failure {
+    and every Frame.include(frame, include, _, _) failed failure {
       if failure is Problem(_) {
         trail.has_include(problem, frame.template.source.path, include.line)
       }
@@ -74,9 +76,9 @@ spec fn is_untroubled() -> Bool {
   Source.problem never called and Frame.include never failed Problem(_)
 }
 
-fn expand(linked: Linked, arguments: [(Text, Value)], edit view: SiteView, edit output: Draft) {
+fn expand(linked: Linked, arguments: [(Text, Value)], edit job: Job) {
   claim if succeeds {
-    adds(old output, output, expansion.of(linked, view.given(), arguments))
+    adds(old job.output, job.output, expansion.of(linked, job.view.given(), arguments))
   }
 
   claim if fails Problem(problem) {
@@ -88,12 +90,14 @@ fn expand(linked: Linked, arguments: [(Text, Value)], edit view: SiteView, edit 
   var frame = Frame { template: linked.template, included: linked.included, scope: Scope() }
 
   for at, input in linked.template.inputs {
-    invariant frame.sees(expansion.of_inputs(linked.template.inputs[..at], view.given(), arguments))
+    invariant frame.sees(
+      expansion.of_inputs(linked.template.inputs[..at], job.view.given(), arguments)
+    )
 
-    frame.define(input.line, input.name, frame.receive(input, arguments, edit view))
+    frame.define(input.line, input.name, frame.receive(input, arguments, edit job.view))
   }
 
-  frame.run_block(linked.template.body, edit view, edit output)
+  frame.run_block(linked.template.body, edit job)
 }
 
 // Whether there's an output that's wanted, and it's just what the draft has gained.
@@ -184,12 +188,13 @@ fn Frame.receive_peers(self, line: Int, fields: List<Field>, edit view: SiteView
   )
 }
 
-fn Frame.run_block(edit self, body: [Statement], edit view: SiteView, edit output: Draft) {
+fn Frame.run_block(edit self, body: [Statement], edit job: Job) {
   from constants
   max_depth expressions.max_nesting
   claim if succeeds { @sees(old @variables()) }
   claim if succeeds {
-    (old @context(view)).block(body) is some(done) and adds(old output, output, done.output)
+    (old @context(job.view)).block(body) is some(done)
+      and adds(old job.output, job.output, done.output)
   }
 
   claim if fails Problem(problem) {
@@ -202,11 +207,11 @@ fn Frame.run_block(edit self, body: [Statement], edit view: SiteView, edit outpu
   for at, statement in body {
     // A statement only adds variables, which is why forgetting the newest ends the block's scope.
     invariant @still_has(old @variables())
-    invariant (old @context(view)).block(body[..at]) is some(done)
-      and adds(old output, output, done.output)
+    invariant (old @context(job.view)).block(body[..at]) is some(done)
+      and adds(old job.output, job.output, done.output)
       and @sees(done.scope)
 
-    @run(statement, edit view, edit output) catch e {
+    @run(statement, edit job) catch e {
       match e {
         Problem(problem) => fail problem
         Miscalculation(mistake) => fail @locate(statement.line, mistake)
@@ -219,12 +224,12 @@ fn Frame.run_block(edit self, body: [Statement], edit view: SiteView, edit outpu
   @forget_after(outer_size)
 }
 
-fn Frame.run(edit self, statement: Statement, edit view: SiteView, edit output: Draft) {
+fn Frame.run(edit self, statement: Statement, edit job: Job) {
   from constants
   claim if succeeds { @still_has(old @variables()) }
   claim if succeeds {
-    (old @context(view)).statement(statement) is some(done)
-      and adds(old output, output, done.output)
+    (old @context(job.view)).statement(statement) is some(done)
+      and adds(old job.output, job.output, done.output)
       and @sees(done.scope)
   }
 
@@ -235,18 +240,18 @@ fn Frame.run(edit self, statement: Statement, edit view: SiteView, edit output: 
   }
 
   match statement.action {
-    :write(pieces) => @write(pieces, edit output)
+    :write(pieces) => @write(pieces, edit job.output)
     :define(name, expression) => @define(statement.line, name, evaluate(expression, @scope))
     :assert(condition, message) => if not @is_true(condition) {
       fail evaluator.explain(Mistake { message }, condition, @scope)
     }
-    :include(index) => @include(@template.includes[index], @included[index], edit view, edit output)
-    :repeat(header, body) => @repeat(statement.line, header, body, edit view, edit output)
-    :choose(branches) => @choose(branches, edit view, edit output)
+    :include(index) => @include(@template.includes[index], @included[index], edit job)
+    :repeat(header, body) => @repeat(statement.line, header, body, edit job)
+    :choose(branches) => @choose(branches, edit job)
   }
 }
 
-fn Frame.include(self, include: Include, linked: Linked, edit view: SiteView, edit output: Draft) {
+fn Frame.include(self, include: Include, linked: Linked, edit job: Job) {
   proved require any at, each in @included {
     @template.includes.get(at) is some(own)
       and own.line == include.line
@@ -259,7 +264,7 @@ fn Frame.include(self, include: Include, linked: Linked, edit view: SiteView, ed
 
   claim if succeeds {
     meaning.of_bindings(include.arguments, @variables()) is some(given)
-      and adds(old output, output, expansion.of(linked, view.given(), given))
+      and adds(old job.output, job.output, expansion.of(linked, job.view.given(), given))
   }
 
   claim if fails Problem(problem) {
@@ -269,17 +274,17 @@ fn Frame.include(self, include: Include, linked: Linked, edit view: SiteView, ed
   }
 
   arguments = include.arguments.map(given => (given.name, evaluate(given.value, @scope)))
-  expand(linked, arguments, edit view, edit output) catch Problem(problem) {
+  expand(linked, arguments, edit job) catch Problem(problem) {
     variables = arguments.map(((name, value)) => value.assigned_to(name))
     fail problem.with_step(@template.source.step(:included_from, include.line, variables))
   }
 }
 
-fn Frame.choose(edit self, branches: [Branch], edit view: SiteView, edit output: Draft) {
+fn Frame.choose(edit self, branches: [Branch], edit job: Job) {
   from constants
   claim if succeeds { @sees(old @variables()) }
   claim if succeeds {
-    adds(old output, output, (old @context(view)).choose(branches))
+    adds(old job.output, job.output, (old @context(job.view)).choose(branches))
   }
 
   claim if fails Problem(problem) {
@@ -289,9 +294,9 @@ fn Frame.choose(edit self, branches: [Branch], edit view: SiteView, edit output:
   }
 
   for at, branch in branches {
-    invariant @context(view).choose(branches[at..]) == @context(view).choose(branches)
+    invariant @context(job.view).choose(branches[at..]) == @context(job.view).choose(branches)
 
-    if @is_taken(branch) { return @run_block(branch.body, edit view, edit output) }
+    if @is_taken(branch) { return @run_block(branch.body, edit job) }
   }
 }
 
@@ -306,18 +311,11 @@ fn Frame.is_true(self, condition: Expression) -> Bool {
   evaluate_as(condition, @scope, value => value.expect_bool("a condition"))
 }
 
-fn Frame.repeat(
-  edit self,
-  line: Int,
-  header: Loop,
-  body: [Statement],
-  edit view: SiteView,
-  edit output: Draft,
-) {
+fn Frame.repeat(edit self, line: Int, header: Loop, body: [Statement], edit job: Job) {
   from constants
-  spec outer = old @context(view)
+  spec outer = old @context(job.view)
   claim if succeeds {
-    @sees(outer.scope) and adds(old output, output, outer.repeat(header, body))
+    @sees(outer.scope) and adds(old job.output, job.output, outer.repeat(header, body))
   }
 
   claim if fails Problem(problem) {
@@ -331,9 +329,9 @@ fn Frame.repeat(
       items = evaluate_as(list, @scope, value => value.expect_list("what a loop goes over"))
       for count, item in items {
         invariant @sees(outer.scope)
-        invariant adds(old output, output, outer.over_items(header, body, items[..count]))
+        invariant adds(old job.output, job.output, outer.over_items(header, body, items[..count]))
 
-        @run_turn(line, header, count, item, body, edit view, edit output)
+        @run_turn(line, header, count, item, body, edit job)
       }
     }
     :numbers(start, end) => {
@@ -341,9 +339,13 @@ fn Frame.repeat(
       last = evaluate_as(end, @scope, value => value.expect_number("a loop's last value"))
       for number in first..=last {
         invariant @sees(outer.scope)
-        invariant adds(old output, output, outer.over_numbers(header, body, first, number - 1))
+        invariant adds(
+          old job.output,
+          job.output,
+          outer.over_numbers(header, body, first, number - 1),
+        )
 
-        @run_turn(line, header, number - first, :number(number), body, edit view, edit output)
+        @run_turn(line, header, number - first, :number(number), body, edit job)
       }
     }
   }
@@ -356,13 +358,12 @@ fn Frame.run_turn(
   count: Int,
   item: Value,
   body: [Statement],
-  edit view: SiteView,
-  edit output: Draft,
+  edit job: Job,
 ) {
   from constants
   claim if succeeds { @sees(old @variables()) }
   claim if succeeds {
-    adds(old output, output, (old @context(view)).turn(header, body, count, item))
+    adds(old job.output, job.output, (old @context(job.view)).turn(header, body, count, item))
   }
 
   claim if fails Problem(problem) {
@@ -371,11 +372,11 @@ fn Frame.run_turn(
     is_untroubled()
   }
 
-  output.count_turn()
+  job.output.count_turn()
   outer_size = @scope.size
   if header.counter is some(counter) { @define(line, counter, :number(count)) }
   @define(line, header.item, item)
-  @run_block(body, edit view, edit output) catch Problem(problem) {
+  @run_block(body, edit job) catch Problem(problem) {
     fail problem.with_step(@template.source.step(:in_loop, line, [item.assigned_to(header.item)]))
   }
 
