@@ -12,6 +12,8 @@ pub data Loaded { template: Linked, fleet: Frozen<Fleet>? = none, paths: List<Pa
 
 // Only its name tells a site file from a template, since it would pass for one of plain lines.
 pub fn check_site_suffixes(files: [cli.File]) {
+  claim succeeds == every file in files { file.text().ends_with(".site") }
+
   for file in files {
     if not file.text().ends_with(site_suffix) {
       fail Refusal {

@@ -57,9 +57,7 @@ claim never uses renderer.render except [expand_site]
 
 fn main() -> u8 {
   // A script that checks the exit code never deploys after an error.
-  claim if result == 0 {
-    nothing_failed() and inputs.read_templates never failed and includes.link never failed
-  }
+  claim if result == 0 { nothing_failed() and templates_were_sound() }
 
   // Nor after a site that it named was skipped.
   claim after cli.read<Command> returned :write(_, named, _) {
@@ -115,6 +113,10 @@ spec fn nothing_failed() -> Bool {
     and io.write_stdout never failed
 }
 
+spec fn templates_were_sound() -> Bool {
+  inputs.read_templates never failed and includes.link never failed
+}
+
 spec fn takes_only_site_files(named: [cli.File], exit_code: u8) -> Bool {
   (every site in named { site.text().ends_with(".site") })
     or (exit_code == 2 and io.read_text never called and io.make_folders never called)
@@ -122,6 +124,7 @@ spec fn takes_only_site_files(named: [cli.File], exit_code: u8) -> Bool {
 
 // The sites are only checked against the fleet, so what's loaded doesn't depend on which are named.
 fn load(template: cli.File, sites: [cli.File], fleet_folder: cli.File?) -> Loaded {
+  claim if succeeds { nothing_failed() and templates_were_sound() }
   claim if succeeds and fleet_folder is some(folder) {
     result.fleet is some(fleet)
       and last rosters.list(folder) returned roster
@@ -150,7 +153,7 @@ fn print_site(loaded: Loaded, site: cli.File) -> u8 {
 }
 
 fn write_sites(loaded: Loaded, sites: [cli.File], folder: Path) -> u8 {
-  claim if succeeds and result == 0 { nothing_failed() }
+  claim if succeeds and result == 0 { nothing_failed() and io.make_folders never failed }
 
   // Nothing is saved until both checks have passed, and then one site's error stops no other.
   claim before io.save(_, _, _) {
