@@ -10,7 +10,7 @@ import ./meaning
 import ./peers { Fault, Peers }
 import ./problems { Problem, Source }
 import ./sites { Site }
-import ./templates { Branch, Include, Input, Statement, Template }
+import ./templates { Branch, Include, Input, Statement }
 import ./trail
 import ./values { Field, Mistake, Value }
 
@@ -37,7 +37,7 @@ pub fn render(main: Linked, site: Site, peers: Peers?, limits: Limits = Limits {
   // An error is never dropped or replaced, and its trace has every include that led there. The
   // only one that's on no line is a blank configuration.
   claim if fails Problem(problem) {
-    is_traced(problem, main.template, main.included)
+    is_traced(problem, main)
       or (is_untroubled()
         and expansion.of(main, expansion.given(site, peers), []) is some(whole)
         and expansion.is_blank(whole.text))
@@ -50,7 +50,8 @@ pub fn render(main: Linked, site: Site, peers: Peers?, limits: Limits = Limits {
   claim never uses values.conform except [Frame.receive]
 
   var job = Job { view: SiteView(site, peers), output: Draft(limits) }
-  expand(main, [], edit job) catch TooDeep(_) { panic("no block is open yet") }
+  var frame = Frame { linked: main }
+  frame.expand([], edit job) catch TooDeep(_) { panic("no block is open yet") }
   if job.output.text.bytes.all(byte => blank_bytes.has(byte)) {
     fail Problem { message: "the configuration from {main.template.source.path} is empty" }
   }
@@ -59,14 +60,14 @@ pub fn render(main: Linked, site: Site, peers: Peers?, limits: Limits = Limits {
 }
 
 // Whether this is the problem that was raised, with a step for each include that it came out of.
-spec fn is_traced(problem: Problem, template: Template, included: [Frozen<Linked>]) -> Bool {
-  trail.is_unbroken(problem.trace, template, included)
+spec fn is_traced(problem: Problem, linked: Linked) -> Bool {
+  trail.is_unbroken(problem.trace, linked.template, linked.included)
     and every Source.problem returned raised {
       problem.message == raised.message and raised.trace.is_prefix_of(problem.trace)
     }
     and every Frame.include(frame, include, _, _) failed failure {
       if failure is Problem(_) {
-        trail.has_include(problem, frame.template.source.path, include.line)
+        trail.has_include(problem, frame.linked.template.source.path, include.line)
       }
     }
 }
@@ -74,30 +75,6 @@ spec fn is_traced(problem: Problem, template: Template, included: [Frozen<Linked
 // Whether no problem has been raised at all.
 spec fn is_untroubled() -> Bool {
   Source.problem never called and Frame.include never failed Problem(_)
-}
-
-fn expand(linked: Linked, arguments: [(Text, Value)], edit job: Job) {
-  claim if succeeds {
-    adds(old job.output, job.output, expansion.of(linked, job.view.given(), arguments))
-  }
-
-  claim if fails Problem(problem) {
-    is_traced(problem, linked.template, linked.included)
-  } else {
-    is_untroubled()
-  }
-
-  var frame = Frame { template: linked.template, included: linked.included, scope: Scope() }
-
-  for at, input in linked.template.inputs {
-    invariant frame.sees(
-      expansion.of_inputs(linked.template.inputs[..at], job.view.given(), arguments)
-    )
-
-    frame.define(input.line, input.name, frame.receive(input, arguments, edit job.view))
-  }
-
-  frame.run_block(linked.template.body, edit job)
 }
 
 // Whether there's an output that's wanted, and it's just what the draft has gained.
@@ -109,12 +86,16 @@ spec fn adds(before: Draft, after: Draft, wanted: Output?) -> Bool {
 }
 
 // A template that's being expanded, and the variables that it can see.
-type Frame { template: read Template, included: [Frozen<Linked>], scope: Scope }
+type Frame { linked: read Linked, scope: Scope = Scope() }
+  // Whatever is run here, an error in it is neither dropped nor replaced, and gets its whole trace.
+  claim every method except [forget_after] {
+    if fails Problem(problem) { is_traced(problem, @linked) } else { is_untroubled() }
+  }
 
 spec fn Frame.context(self, view: SiteView) -> Context {
   Context {
-    includes: @template.includes,
-    included: @included,
+    includes: @linked.template.includes,
+    included: @linked.included,
     given: view.given(),
     scope: @variables(),
   }
@@ -131,16 +112,28 @@ spec fn Frame.still_has(self, outer: [meaning.Variable]) -> Bool {
   outer.size <= @scope.size and identical(@variables()[..outer.size], outer)
 }
 
+// Declares the template's inputs, and then runs its lines.
+fn Frame.expand(edit self, arguments: [(Text, Value)], edit job: Job) {
+  from constants
+  proved require @scope.is_empty()
+  claim if succeeds {
+    adds(old job.output, job.output, expansion.of(@linked, job.view.given(), arguments))
+  }
+
+  inputs = @linked.template.inputs
+  for at, input in inputs {
+    invariant @sees(expansion.of_inputs(inputs[..at], job.view.given(), arguments))
+
+    @define(input.line, input.name, @receive(input, arguments, edit job.view))
+  }
+
+  @run_block(@linked.template.body, edit job)
+}
+
 // Returns a declared variable's value, checked against its type.
 fn Frame.receive(self, input: Input, arguments: [(Text, Value)], edit view: SiteView) -> Value {
   claim if succeeds {
     expansion.of_input(input, view.given(), arguments) is some(wanted) and identical(result, wanted)
-  }
-
-  claim if fails Problem(problem) {
-    is_traced(problem, @template, @included)
-  } else {
-    is_untroubled()
   }
 
   match input.origin {
@@ -148,19 +141,16 @@ fn Frame.receive(self, input: Input, arguments: [(Text, Value)], edit view: Site
       given = arguments.first_where(argument => argument.0 == input.name)
       value = (given else panic("linking checked the include's arguments")).1
       values.conform(value, input.type, input.name) catch Mistake(mistake) {
-        fail @template.source.problem(input.line, mistake.message)
+        fail @problem(input.line, mistake.message)
       }
     }
     :site => {
       found = view.get(input.field()) catch Mistake(mistake) {
         definition = view.site.definition(input.name) else panic("the site has this variable")
-        fail @template.source.problem(input.line, mistake.message).with_step(definition)
+        fail @problem(input.line, mistake.message).with_step(definition)
       }
 
-      found else fail @template.source.problem(
-        input.line,
-        "{view.site.path()} doesn't define `{input.name}`",
-      )
+      found else fail @problem(input.line, "{view.site.path()} doesn't define `{input.name}`")
     }
     :peers(fields) => @receive_peers(input.line, fields, edit view)
   }
@@ -171,18 +161,12 @@ fn Frame.receive_peers(self, line: Int, fields: List<Field>, edit view: SiteView
     view.peers is some(known) and identical(known.wanted(fields), some(result))
   }
 
-  claim if fails Problem(problem) {
-    is_traced(problem, @template, @included)
-  } else {
-    is_untroubled()
-  }
-
   listed = view.get_peers(fields) catch Fault(fault) {
-    problem = @template.source.problem(line, fault.message)
+    problem = @problem(line, fault.message)
     fail if fault.step is some(step) { problem.with_step(step) } else { problem }
   }
 
-  listed else fail @template.source.problem(
+  listed else fail @problem(
     line,
     "this template needs the other sites, so give their folder with --fleet",
   )
@@ -197,12 +181,6 @@ fn Frame.run_block(edit self, body: [Statement], edit job: Job) {
       and adds(old job.output, job.output, done.output)
   }
 
-  claim if fails Problem(problem) {
-    is_traced(problem, @template, @included)
-  } else {
-    is_untroubled()
-  }
-
   outer_size = @scope.size
   for at, statement in body {
     // A statement only adds variables, which is why forgetting the newest ends the block's scope.
@@ -215,8 +193,8 @@ fn Frame.run_block(edit self, body: [Statement], edit job: Job) {
       match e {
         Problem(problem) => fail problem
         Miscalculation(mistake) => fail @locate(statement.line, mistake)
-        OverLimit(over) => fail @template.source.problem(statement.line, over.message)
-        TooDeep(_) => fail @template.source.problem(statement.line, expressions.too_deep)
+        OverLimit(over) => fail @problem(statement.line, over.message)
+        TooDeep(_) => fail @problem(statement.line, expressions.too_deep)
       }
     }
   }
@@ -233,33 +211,28 @@ fn Frame.run(edit self, statement: Statement, edit job: Job) {
       and @sees(done.scope)
   }
 
-  claim if fails Problem(problem) {
-    is_traced(problem, @template, @included)
-  } else {
-    is_untroubled()
-  }
-
   match statement.action {
     :write(pieces) => @write(pieces, edit job.output)
     :define(name, expression) => @define(statement.line, name, evaluate(expression, @scope))
     :assert(condition, message) => if not @is_true(condition) {
       fail evaluator.explain(Mistake { message }, condition, @scope)
     }
-    :include(index) => @include(@template.includes[index], @included[index], edit job)
+    :include(index) => @include(@linked.template.includes[index], @linked.included[index], edit job)
     :repeat(header, body) => @repeat(statement.line, header, body, edit job)
     :choose(branches) => @choose(branches, edit job)
   }
 }
 
-fn Frame.include(self, include: Include, linked: Linked, edit job: Job) {
-  proved require any at, each in @included {
-    @template.includes.get(at) is some(own)
+fn Frame.include(edit self, include: Include, linked: Linked, edit job: Job) {
+  from constants
+  proved require any at, each in @linked.included {
+    @linked.template.includes.get(at) is some(own)
       and own.line == include.line
       and identical(each.value, linked)
   }
 
   claim if fails Problem(problem) {
-    trail.has_include(problem, @template.source.path, include.line)
+    trail.has_include(problem, @linked.template.source.path, include.line)
   }
 
   claim if succeeds {
@@ -267,16 +240,11 @@ fn Frame.include(self, include: Include, linked: Linked, edit job: Job) {
       and adds(old job.output, job.output, expansion.of(linked, job.view.given(), given))
   }
 
-  claim if fails Problem(problem) {
-    is_traced(problem, @template, @included)
-  } else {
-    is_untroubled()
-  }
-
   arguments = include.arguments.map(given => (given.name, evaluate(given.value, @scope)))
-  expand(linked, arguments, edit job) catch Problem(problem) {
+  var inner = Frame { linked }
+  inner.expand(arguments, edit job) catch Problem(problem) {
     variables = arguments.map(((name, value)) => value.assigned_to(name))
-    fail problem.with_step(@template.source.step(:included_from, include.line, variables))
+    fail problem.with_step(@linked.template.source.step(:included_from, include.line, variables))
   }
 }
 
@@ -285,12 +253,6 @@ fn Frame.choose(edit self, branches: [Branch], edit job: Job) {
   claim if succeeds { @sees(old @variables()) }
   claim if succeeds {
     adds(old job.output, job.output, (old @context(job.view)).choose(branches))
-  }
-
-  claim if fails Problem(problem) {
-    is_traced(problem, @template, @included)
-  } else {
-    is_untroubled()
   }
 
   for at, branch in branches {
@@ -316,12 +278,6 @@ fn Frame.repeat(edit self, line: Int, header: Loop, body: [Statement], edit job:
   spec outer = old @context(job.view)
   claim if succeeds {
     @sees(outer.scope) and adds(old job.output, job.output, outer.repeat(header, body))
-  }
-
-  claim if fails Problem(problem) {
-    is_traced(problem, @template, @included)
-  } else {
-    is_untroubled()
   }
 
   match header.items {
@@ -366,18 +322,14 @@ fn Frame.run_turn(
     adds(old job.output, job.output, (old @context(job.view)).turn(header, body, count, item))
   }
 
-  claim if fails Problem(problem) {
-    is_traced(problem, @template, @included)
-  } else {
-    is_untroubled()
-  }
-
   job.output.count_turn()
   outer_size = @scope.size
   if header.counter is some(counter) { @define(line, counter, :number(count)) }
   @define(line, header.item, item)
   @run_block(body, edit job) catch Problem(problem) {
-    fail problem.with_step(@template.source.step(:in_loop, line, [item.assigned_to(header.item)]))
+    fail problem.with_step(@linked.template.source.step(:in_loop, line, [
+      item.assigned_to(header.item),
+    ]))
   }
 
   @forget_after(outer_size)
@@ -406,9 +358,7 @@ fn Frame.write(self, pieces: [Piece], edit output: Draft) {
 fn Frame.define(edit self, line: Int, name: Str, take value: Value) {
   claim if succeeds { @sees(expansion.defined(old @variables(), name, old value)) }
 
-  if @scope.has(name) {
-    fail @template.source.problem(line, "`{name}` is already defined")
-  }
+  if @scope.has(name) { fail @problem(line, "`{name}` is already defined") }
 
   @scope[name] = value
 }
@@ -424,5 +374,9 @@ fn Frame.forget_after(edit self, count: Size) {
 }
 
 fn Frame.locate(self, line: Int, mistake: Miscalculation) -> Problem {
-  @template.source.problem(line, mistake.message, mistake.variables)
+  @problem(line, mistake.message, mistake.variables)
+}
+
+fn Frame.problem(self, line: Int, message: Str, take variables: List<Text> = []) -> Problem {
+  @linked.template.source.problem(line, message, variables)
 }
