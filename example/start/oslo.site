@@ -1,0 +1,2 @@
+hostname = "fw-oslo"
+lan = 10.4.0.0/16
